@@ -1,0 +1,22 @@
+# Notes
+
+## Open questions
+- **Which day owns a time that's repeated across midnight?** Newfoundland used to go back from 00:01
+  to 23:01. A day can't both be one stretch of time and hold just the times that show its date. Here
+  a day begins when the clock first reaches its date, so the second 23:30 belongs to the new day.
+- **Is the start of a day a reading that needs a policy?** Here it isn't, since some policies would
+  make days overlap or leave a gap. Asking for the reading 00:00 does need one.
+- **Does the policy apply when there's nothing to change?** Here it doesn't. Adding nothing, rounding
+  a round time, or a revision that doesn't touch a reading keeps the instant, and the result says
+  `kept`. Otherwise a revision for 2030 could move a time in 2027 by an hour.
+
+## Rules that must always hold
+1. Converting my time to another zone never changes the instant.
+2. I'm told that a reading happens once, more than once or never exactly when the zone's clock does that.
+3. A skipped or repeated reading is resolved only by the policy that I chose, and the result says so.
+4. Consecutive local days cover time without gaps or overlaps, whatever their lengths.
+5. Adding elapsed time moves the instant by just that much, and adding clock-face time moves the
+   reading by just that much, unless the result says that the reading was skipped.
+6. When a table is revised, I keep whichever I asked for, the instant or the reading, unless the
+   result says that the reading is now skipped.
+7. A time that's out of range is refused, and never replaced by a nearby one.
