@@ -1,0 +1,72 @@
+// What a clock face shows, and arithmetic on it. Nothing here knows about zones.
+
+import time { Date, TimeOfDay }
+
+pub const micros_per_day = 86_400_000_000
+
+// The first and last microseconds of the years 0 to 9999, which are the years of a Date.
+pub const first_micros = time.min_millis * 1000
+pub const last_micros = time.max_millis * 1000 + 999
+
+// Microseconds since 1970-01-01T00:00 on a clock that never changes, so every day has 24 hours.
+pub type FaceMicros = Int where first_micros <= it <= last_micros
+
+// The answer would be outside the years 0 to 9999.
+pub data OutOfRange {}
+
+pub OutOfRange is Shown {
+  fn text(self) -> Text { "the time is outside the years 0 to 9999" }
+}
+
+// A date and a time of day, to the microsecond. It isn't an instant until a zone resolves it.
+pub data Reading { micros: FaceMicros }
+
+pub Reading is Ordered
+
+pub fn Reading.new(date: Date, time_of_day: TimeOfDay) -> Reading {
+  Reading { micros: date.day_number() * micros_per_day + time_of_day.ms_since_midnight() * 1000 }
+}
+
+pub fn Reading.from_micros(micros: Int) -> Reading fails OutOfRange {
+  Reading { micros: FaceMicros.of(micros) else fail OutOfRange {} }
+}
+
+pub fn Reading.date(self) -> Date { Date.from_day_number(@micros.floor_div(micros_per_day)) }
+
+// A TimeOfDay has only milliseconds, so this leaves out anything finer.
+pub fn Reading.time_of_day(self) -> TimeOfDay {
+  TimeOfDay.from_ms_since_midnight(@micros.floor_mod(micros_per_day) / 1000)
+}
+
+// Reads a date and a time such as 2027-03-14T09:00, with optional seconds and up to six digits of a
+// fraction. A space may replace the T. Text that ends in an offset names an instant, and is
+// refused.
+pub fn Reading.parse(text: Str) -> Reading? {
+  (date_text, rest) = text.cut(if text.has('T') { 'T' } else { ' ' })
+  (time_text, fraction) = (try rest).cut('.')
+  whole = Reading.new(try Date.parse(date_text), try TimeOfDay.parse(time_text))
+  digits = fraction else return whole
+  if time_text.size != "00:00:00".size or not (1 <= digits.size <= 6) { return none }
+  micros = try digits.pad_end(6, '0').to_u64()
+  Reading { micros: whole.micros + Int(micros) }
+}
+
+pub Reading is Shown {
+  fn text(self) -> Text { "{@date()}T{clock_text(@micros.floor_mod(micros_per_day))}" }
+}
+
+pub Reading is FromText {
+  fn read(text: Str) -> Reading? { Reading.parse(text) }
+}
+
+// Writes less than a day as HH:MM, followed by the seconds and their fraction if it has any.
+pub fn clock_text(micros: Int) -> Text {
+  require 0 <= micros < micros_per_day
+
+  seconds = micros / 1_000_000
+  fraction = micros % 1_000_000
+  var text = "{(seconds / 3600).zero_pad(2)}:{(seconds / 60 % 60).zero_pad(2)}"
+  if seconds % 60 != 0 or fraction != 0 { text.add(":{(seconds % 60).zero_pad(2)}") }
+  if fraction != 0 { text.add(".{fraction.zero_pad(6)}") }
+  text
+}
