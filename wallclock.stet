@@ -9,3 +9,4 @@ pub type FaceMicros = reading.FaceMicros
 
 pub type Reading = reading.Reading
 pub type OutOfRange = reading.OutOfRange
+pub type Span = reading.Span

@@ -38,6 +38,56 @@ pub fn Reading.time_of_day(self) -> TimeOfDay {
   TimeOfDay.from_ms_since_midnight(@micros.floor_mod(micros_per_day) / 1000)
 }
 
+// An amount of clock-face time. Any part may be negative. How long it lasts depends on where and
+// when it's added.
+pub data Span { years: Int = 0, months: Int = 0, days: Int = 0, time: Duration = 0s }
+
+// Adds the years and months together, and then the days and the time. If the new month is too short
+// for the day, its last day is used, so a month after January 31 is the end of February.
+pub fn Reading.plus(self, span: Span) -> Reading fails OutOfRange {
+  claim if span.years == 0 and span.months == 0 {
+    spec wanted = @micros + span.days * micros_per_day + span.time.micros()
+    if first_micros <= wanted <= last_micros { succeeds and result.micros == wanted } else { fails }
+  }
+
+  @moved(span, 1)
+}
+
+// Subtracts the parts in the order that `plus` adds them.
+pub fn Reading.minus(self, span: Span) -> Reading fails OutOfRange {
+  claim if span.years == 0 and span.months == 0 {
+    spec wanted = @micros - span.days * micros_per_day - span.time.micros()
+    if first_micros <= wanted <= last_micros { succeeds and result.micros == wanted } else { fails }
+  }
+
+  @moved(span, -1)
+}
+
+type Sign = Int where -1 <= it <= 1
+
+// The sums are in 128 bits, since a span's parts can be any Int and may cancel each other out.
+fn Reading.moved(self, span: Span, sign: Sign) -> Reading {
+  months = Int.of((i128(span.years) * 12 + span.months) * sign) else fail OutOfRange {}
+  start = if months == 0 { self } else { @plus_months(months) }
+  rest = (i128(span.days) * micros_per_day + span.time.micros()) * sign
+  Reading.from_micros(Int.of(rest + start.micros) else fail OutOfRange {})
+}
+
+fn Reading.plus_months(self, months: Int) -> Reading {
+  date = @date().plus_months(months) else fail OutOfRange {}
+  Reading { micros: date.day_number() * micros_per_day + @micros.floor_mod(micros_per_day) }
+}
+
+// Returns the whole days and the rest of the time from this reading to another. Neither is positive
+// if the other is earlier.
+pub fn Reading.until(self, other: Reading) -> Span {
+  claim @plus(result) == other
+  claim -24h < result.time < 24h
+
+  distance = other.micros - @micros
+  Span { days: distance / micros_per_day, time: distance % micros_per_day * 1us }
+}
+
 // Reads a date and a time such as 2027-03-14T09:00, with optional seconds and up to six digits of a
 // fraction. A space may replace the T. Text that ends in an offset names an instant, and is
 // refused.

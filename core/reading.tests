@@ -47,3 +47,41 @@ test "a reading keeps its date and time of day" (date: Date, time_of_day: TimeOf
 
 expect Reading.from_micros(first_micros - 1) fails OutOfRange {}
 expect Reading.from_micros(last_micros + 1) fails OutOfRange {}
+
+pub fn face(text: Str) -> Reading { Reading.parse(text) else panic("not a reading: {text}") }
+
+fn after(start: Str, span: Span) -> Text { face(start).plus(span).text() }
+
+test after {
+  "2027-12-31T23:30", Span { time: 1h }             => "2028-01-01T00:30"
+  "2028-02-28T09:00", Span { days: 2 }              => "2028-03-01T09:00"
+  "2027-01-31T09:00", Span { months: 1 }            => "2027-02-28T09:00"
+  "2027-01-30T09:00", Span { months: 1, days: 1 }   => "2027-03-01T09:00"
+  "2028-02-29T09:00", Span { years: 1 }             => "2029-02-28T09:00"
+  "2028-02-29T09:00", Span { years: 1, months: 1 }  => "2029-03-29T09:00"
+  "1969-03-31T09:00:00.000001", Span { months: -1 } => "1969-02-28T09:00:00.000001"
+}
+
+test "subtracting a span adds its opposite" (start: Reading, years: i8, months: i8, days: i16) {
+  span = Span { years, months, days, time: 90m }
+  opposite = Span { years: -Int(years), months: -Int(months), days: -Int(days), time: -90m }
+  expected = start.plus(opposite) catch _ {
+    expect start.minus(span) fails OutOfRange {}
+    return
+  }
+
+  expect start.minus(span) == expected
+}
+
+test "a span that leaves the calendar is refused" {
+  huge = each(Int.min_value(), Int.max_value(), 4_000_000)
+  span = each(Span { years: huge }, Span { months: huge }, Span { days: huge })
+  expect face("2027-01-01T00:00").plus(span) fails OutOfRange {}
+  expect face("2027-01-01T00:00").minus(span) fails OutOfRange {}
+}
+
+test "the span between two readings has one sign" {
+  (early, late) = (face("2027-03-13T09:00"), face("2027-03-15T08:00"))
+  expect early.until(late) == Span { days: 1, time: 23h }
+  expect late.until(early) == Span { days: -1, time: -23h }
+}
