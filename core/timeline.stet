@@ -1,0 +1,116 @@
+// A zone's offset at every instant, and the searches over it. All numbers are microseconds. An
+// instant counts from the start of 1970 in UTC, and a face is an instant plus its offset.
+
+import ./reading { micros_per_day }
+
+// Since an offset is less than a day, a search only has to look a day to either side.
+pub type Offset = Int where -micros_per_day < it < micros_per_day
+
+// These are wider than a Moment and a Reading, so that a search can run past either's ends.
+pub type Instant = Int where -(1 << 60) <= it <= 1 << 60
+pub type Face = Int where -(1 << 58) <= it <= 1 << 58
+
+pub data Change { at: Instant, offset: Offset }
+
+pub type Timeline { first_offset: Offset, changes: List<Change> } where is_ascending(changes)
+
+pub fn is_ascending(changes: [Change]) -> Bool {
+  every i in 1..changes.size { changes[i - 1].at < changes[i].at }
+}
+
+pub fn Timeline.new(first_offset: Offset, take changes: List<Change>) -> Timeline {
+  require is_ascending(changes)
+
+  Timeline { first_offset, changes }
+}
+
+// The offset that the table gives for an instant: that of the last change at or before it.
+pub spec fn Timeline.offset_of(self, instant: Int) -> Int {
+  opaque
+
+  claim -micros_per_day < result < micros_per_day
+
+  index = @changes.find_last_where(change => change.at <= instant) else return @first_offset
+  @changes[index].offset
+}
+
+// What the clock shows at an instant.
+pub spec fn Timeline.face_of(self, instant: Int) -> Int { instant + @offset_of(instant) }
+
+// An offset that holds until just before `end`.
+data Stretch { offset: Offset, end: Int }
+
+fn Timeline.stretch_from(self, start: Instant) -> Stretch {
+  claim start < result.end
+  claim every instant in start..result.end { @offset_of(instant) == result.offset }
+
+  next = @changes.partition_point(change => change.at <= start)
+  Stretch {
+    offset: if next == 0 { @first_offset } else { @changes[next - 1].offset },
+    end: if next == @changes.size { Int.max_value() } else { @changes[next].at },
+  }
+}
+
+pub fn Timeline.offset_at(self, instant: Instant) -> Offset {
+  claim result == @offset_of(instant)
+
+  @stretch_from(instant).offset
+}
+
+// Lists every instant at which the clock shows this face, earliest first.
+pub fn Timeline.instants_showing(self, face: Face) -> List<Int> {
+  claim every instant in result { @face_of(instant) == face }
+  claim every instant: Int {
+    if @face_of(instant) == face { result.has(instant) }
+  }
+
+  claim every i in 0..result.size {
+    every j in 0..i { result[j] < result[i] }
+  }
+
+  var found = List<Int>(), start = face - micros_per_day
+  while start < face + micros_per_day {
+    invariant start >= face - micros_per_day
+    invariant every instant in found { instant < start and @face_of(instant) == face }
+    invariant every instant: Int {
+      if instant < start and @face_of(instant) == face { found.has(instant) }
+    }
+
+    invariant every i in 0..found.size {
+      every j in 0..i { found[j] < found[i] }
+    }
+
+    decreases face + micros_per_day - start
+
+    stretch = @stretch_from(start)
+    candidate = face - stretch.offset
+    if start <= candidate < stretch.end { found.push(candidate) }
+    start = stretch.end
+  }
+
+  found
+}
+
+// Returns the first instant at which the clock shows this face or a later one.
+pub fn Timeline.first_reaching(self, face: Face) -> Int {
+  claim face - micros_per_day < result < face + micros_per_day
+  claim @face_of(result) >= face
+  claim every instant: Int {
+    if instant < result { @face_of(instant) < face }
+  }
+
+  var start = face - micros_per_day
+  loop {
+    invariant face - micros_per_day <= start < face + micros_per_day
+    invariant every instant: Int {
+      if instant < start { @face_of(instant) < face }
+    }
+
+    decreases face + micros_per_day - start
+
+    stretch = @stretch_from(start)
+    candidate = max(start, face - stretch.offset)
+    if candidate < stretch.end { return candidate }
+    start = stretch.end
+  }
+}
