@@ -4,9 +4,17 @@
 pub module
 
 import ./core/reading
+import ./core/zones
 
 pub type FaceMicros = reading.FaceMicros
 
 pub type Reading = reading.Reading
 pub type OutOfRange = reading.OutOfRange
 pub type Span = reading.Span
+
+pub type Zone = zones.Zone
+pub type ZoneTable = zones.ZoneTable
+pub type Change = zones.Change
+pub type ZoneError = zones.ZoneError
+pub type Occurrence = zones.Occurrence
+pub type Gap = zones.Gap

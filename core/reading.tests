@@ -1,4 +1,5 @@
 import json
+import ./samples { face }
 
 test "a reading prints as it was written" {
   text = each(
@@ -47,8 +48,6 @@ test "a reading keeps its date and time of day" (date: Date, time_of_day: TimeOf
 
 expect Reading.from_micros(first_micros - 1) fails OutOfRange {}
 expect Reading.from_micros(last_micros + 1) fails OutOfRange {}
-
-pub fn face(text: Str) -> Reading { Reading.parse(text) else panic("not a reading: {text}") }
 
 fn after(start: Str, span: Span) -> Text { face(start).plus(span).text() }
 

@@ -1,0 +1,46 @@
+import ./samples { apia, face, new_york, utc }
+
+test "an offset starts at the very instant of its change" {
+  zone = new_york()
+  expect zone.name() == "New_York"
+  expect zone.offset_at(utc("2027-03-14T06:59:59.999999")) == -5h
+  expect zone.offset_at(utc("2027-03-14T07:00")) == -4h
+  expect Zone.utc().offset_at(utc("2027-03-14T07:00")) == 0s
+}
+
+test "the readings around a change happen once" {
+  (reading, instant) = each(
+    ("2027-03-14T01:59:59.999999", "2027-03-14T06:59:59.999999"),
+    ("2027-03-14T03:00", "2027-03-14T07:00"),
+    ("2027-11-07T00:59:59.999999", "2027-11-07T04:59:59.999999"),
+    ("2027-11-07T02:00", "2027-11-07T07:00"),
+  )
+
+  expect new_york().locate(face(reading)) == :once(utc(instant))
+}
+
+test "the hour that's lost in spring never happens" {
+  reading = face(each("2027-03-14T02:00", "2027-03-14T02:59:59.999999"))
+  gap = Gap { at: utc("2027-03-14T07:00"), offset_before: -5h, offset_after: -4h }
+  expect new_york().locate(reading) == :skipped(gap)
+}
+
+test "the hour that's gained in fall happens twice" {
+  instants: List<Moment> = [utc("2027-11-07T05:00"), utc("2027-11-07T06:00")]
+  expect new_york().locate(face("2027-11-07T01:00")) == :repeated(instants)
+}
+
+expect apia().locate(face("2011-12-30T12:00")) is :skipped(_)
+
+test "an offset of a day or more is refused" {
+  offset = each(24h, -24h)
+  expect Zone(ZoneTable { name: "", first_offset: offset }) fails :offset_too_large(_)
+  changes: List<Change> = [Change { at: Moment.epoch(), offset }]
+  expect Zone(ZoneTable { name: "", first_offset: 0s, changes }) fails :offset_too_large(_)
+}
+
+test "changes that tie or go backward are refused" {
+  first = Change { at: Moment.epoch(), offset: 1h }
+  changes: List<Change> = [first, Change { at: first.at - each(0s, 1us), offset: 2h }]
+  expect Zone(ZoneTable { name: "", first_offset: 0s, changes }) fails :change_out_of_order(1)
+}
