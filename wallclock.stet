@@ -4,6 +4,7 @@
 pub module
 
 import ./core/reading
+import ./core/yearly
 import ./core/zones
 
 pub type FaceMicros = reading.FaceMicros
@@ -18,3 +19,11 @@ pub type Change = zones.Change
 pub type ZoneError = zones.ZoneError
 pub type Occurrence = zones.Occurrence
 pub type Gap = zones.Gap
+
+pub type YearlyRule = yearly.YearlyRule
+pub type YearlyChange = yearly.YearlyChange
+pub type DayRule = yearly.DayRule
+pub type Week = yearly.Week
+pub type Weekday = yearly.Weekday
+pub type RuleClock = yearly.RuleClock
+pub type RuleError = yearly.RuleError

@@ -1,6 +1,7 @@
 // Zones and shorthands that the tests share.
 
 import ./reading { Reading }
+import ./yearly { YearlyChange, YearlyRule }
 import ./zones { Change, Zone, ZoneTable }
 
 pub fn face(text: Str) -> Reading { Reading.parse(text) else panic("not a reading: {text}") }
@@ -8,14 +9,25 @@ pub fn face(text: Str) -> Reading { Reading.parse(text) else panic("not a readin
 // The instant at which UTC shows this reading.
 pub fn utc(text: Str) -> Moment { Moment.epoch() + face(text).micros * 1us }
 
+pub fn american_rule() -> YearlyRule {
+  YearlyRule {
+    changes: [
+      YearlyChange { month: 3, day: :nth(2, :sunday), at: 2h, offset: -4h },
+      YearlyChange { month: 11, day: :nth(1, :sunday), at: 2h, offset: -5h },
+    ],
+  }
+}
+
+// In 2027 the clocks go forward on March 14, and back on November 7.
 pub fn new_york() -> Zone {
   Zone(ZoneTable {
     name: "New_York",
     first_offset: -5h,
     changes: [
-      Change { at: utc("2027-03-14T07:00"), offset: -4h },
-      Change { at: utc("2027-11-07T06:00"), offset: -5h },
+      Change { at: utc("2006-04-02T07:00"), offset: -4h },
+      Change { at: utc("2006-10-29T06:00"), offset: -5h },
     ],
+    rule: YearlyRule { ..american_rule(), first_year: 2007 },
   })
 }
 

@@ -12,20 +12,38 @@ pub type Face = Int where -(1 << 58) <= it <= 1 << 58
 
 pub data Change { at: Instant, offset: Offset }
 
-pub type Timeline { first_offset: Offset, changes: List<Change> } where is_ascending(changes)
+// The calendar repeats every 400 years, weekdays included, so any yearly rule does too.
+pub const cycle_years = 400
+pub const cycle_micros = 146_097 * micros_per_day
+
+// If there's a `repeats_from`, the cycle that starts there is repeated forever.
+pub type Timeline { first_offset: Offset, changes: List<Change>, repeats_from: Instant? }
+  where is_ascending(changes)
 
 pub fn is_ascending(changes: [Change]) -> Bool {
   every i in 1..changes.size { changes[i - 1].at < changes[i].at }
 }
 
-pub fn Timeline.new(first_offset: Offset, take changes: List<Change>) -> Timeline {
-  require is_ascending(changes)
-
-  Timeline { first_offset, changes }
+// `cycle` has the changes of one cycle, which follows the others. It's empty if nothing repeats.
+pub fn Timeline.new(first_offset: Offset, past: [Change], cycle: [Change] = []) -> Timeline {
+  Timeline { first_offset, changes: past + cycle, repeats_from: cycle.first()?.at }
 }
 
-// The offset that the table gives for an instant: that of the last change at or before it.
+// The offset at an instant, which after the first cycle is that of the matching instant within it.
 pub spec fn Timeline.offset_of(self, instant: Int) -> Int {
+  opaque
+
+  claim -micros_per_day < result < micros_per_day
+
+  if @repeats_from is some(from) and instant >= from {
+    @listed_offset(from + (instant - from) % cycle_micros)
+  } else {
+    @listed_offset(instant)
+  }
+}
+
+// The offset of the last change that's listed at or before an instant.
+spec fn Timeline.listed_offset(self, instant: Int) -> Int {
   opaque
 
   claim -micros_per_day < result < micros_per_day
@@ -43,6 +61,16 @@ data Stretch { offset: Offset, end: Int }
 fn Timeline.stretch_from(self, start: Instant) -> Stretch {
   claim start < result.end
   claim every instant in start..result.end { @offset_of(instant) == result.offset }
+
+  from = @repeats_from else return @listed_stretch_from(start)
+  skipped = if start < from { 0 } else { (start - from) / cycle_micros * cycle_micros }
+  listed = @listed_stretch_from(start - skipped)
+  Stretch { offset: listed.offset, end: min(listed.end, from + cycle_micros) + skipped }
+}
+
+fn Timeline.listed_stretch_from(self, start: Instant) -> Stretch {
+  claim start < result.end
+  claim every instant in start..result.end { @listed_offset(instant) == result.offset }
 
   next = @changes.partition_point(change => change.at <= start)
   Stretch {

@@ -3,18 +3,26 @@
 
 import ./reading { Reading }
 import ./timeline { Offset, Timeline }
+import ./yearly { RuleError, YearlyRule }
 
 // From the instant `at`, clocks are `offset` ahead of UTC. The offset is negative west of
 // Greenwich.
 pub data Change { at: Moment, offset: Duration }
 
-// `first_offset` holds until the first change. The changes are listed earliest first.
-pub data ZoneTable { name: Text, first_offset: Duration, changes: List<Change> = [] }
+// `first_offset` holds until the first change. The changes are listed earliest first. After the
+// last of them the rule takes over, and if there's none, the last offset holds forever.
+pub data ZoneTable {
+  name: Text,
+  first_offset: Duration,
+  changes: List<Change> = [],
+  rule: YearlyRule? = none,
+}
 
 pub type ZoneError =
   | offset_too_large(Duration)
   // The change at this index of the table isn't later than the one before it.
   | change_out_of_order(Int)
+  | bad_rule(RuleError)
 
 pub ZoneError is Shown {
   fn text(self) -> Text {
@@ -22,6 +30,7 @@ pub ZoneError is Shown {
       :offset_too_large(offset) => "the offset {offset} is 24 hours or more from UTC"
       :change_out_of_order(index) =>
         "the change at index {index} isn't later than the one before it"
+      :bad_rule(reason) => "the yearly rule can't be used: {reason}"
     }
   }
 }
@@ -37,9 +46,15 @@ pub fn Zone.new(source: ZoneTable) -> Zone fails ZoneError {
     changes.push(timeline.Change { at: change.at.micros(), offset: checked_offset(change.offset) })
   }
 
+  cycle = if source.rule is some(rule) {
+    rule.cycle(source.changes.last()?.at) catch reason { fail :bad_rule(reason) }
+  } else {
+    []
+  }
+
   Zone {
     shared_name: Frozen.of(source.name),
-    timeline: Frozen.of(Timeline.new(first_offset, changes)),
+    timeline: Frozen.of(Timeline.new(first_offset, changes, cycle)),
   }
 }
 

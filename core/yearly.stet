@@ -1,0 +1,125 @@
+// Yearly rules, such as "the second Sunday in March at 02:00", and the changes that they stand for.
+
+import time { Date }
+import ./reading { micros_per_day }
+import ./timeline { Instant, cycle_micros, cycle_years }
+
+pub type Weekday = monday | tuesday | wednesday | thursday | friday | saturday | sunday
+
+// Every month has four of each weekday. For a fifth, use `last`.
+pub type Week = Int where 1 <= it <= 4
+
+pub type DayRule =
+  | fixed(time.Day)
+  | nth(Week, Weekday)
+  | last(Weekday)
+  // This may fall in the next month.
+  | on_or_after(time.Day, Weekday)
+
+// The clock that a yearly change is timed by. `wall` is the zone's own, as the rule's previous
+// change left it.
+pub type RuleClock = wall | utc
+
+// `at` counts from the day's midnight. It may be negative or over 24h, by up to a week as in a
+// POSIX TZ string, for rules such as "the Friday before the last Sunday".
+pub data YearlyChange {
+  month: time.Month,
+  day: DayRule,
+  at: Duration,
+  clock: RuleClock = :wall,
+  offset: Duration,
+}
+
+// The changes may be listed in any order. They apply from `first_year` on, but only after the last
+// change in the zone's table.
+pub data YearlyRule { changes: List<YearlyChange>, first_year: time.Year = 0 }
+
+pub type RuleError =
+  // The month lacks this day, at least in some years.
+  | no_such_day(time.Month, time.Day)
+  | time_too_far(Duration)
+  | offset_too_large(Duration)
+  // In this year two changes coincide, or aren't in the order that they have in other years.
+  | changes_collide(Int)
+
+pub RuleError is Shown {
+  fn text(self) -> Text {
+    match self {
+      :no_such_day(month, day) =>
+        "{time.month_names[month - 1]} doesn't have a day {day} every year"
+      :time_too_far(at) => "the time {at} is more than a week from its day's midnight"
+      :offset_too_large(offset) => "the offset {offset} is 24 hours or more from UTC"
+      :changes_collide(year) => "its changes coincide or swap places in the year {year}"
+    }
+  }
+}
+
+const common_year = 2001
+const week = 168h
+
+fn YearlyChange.validate(self) fails RuleError {
+  if @day is :fixed(day) | :on_or_after(day, _) and day > time.days_in_month(common_year, @month) {
+    fail :no_such_day(@month, day)
+  }
+
+  if @at.abs() > week { fail :time_too_far(@at) }
+  if timeline.Offset.of(@offset.micros()) is none { fail :offset_too_large(@offset) }
+}
+
+// Returns what the change's own clock shows as it happens, in microseconds. A Date ends in 9999, so
+// this works in the year between 0 and 399 that has the same calendar.
+fn YearlyChange.face_in(self, year: Int) -> Int {
+  first = Date { year: year.floor_mod(cycle_years), month: @month, day: 1 }
+  day = match @day {
+    :fixed(number) => number
+    :nth(n, weekday) => weekday.on_or_after(7 * n - 6, first)
+    :last(weekday) => weekday.on_or_after(time.days_in_month(first.year, @month) - 6, first)
+    :on_or_after(number, weekday) => weekday.on_or_after(number, first)
+  }
+
+  midnight = (first.day_number() + day - 1) * micros_per_day
+  year.floor_div(cycle_years) * cycle_micros + midnight + @at.micros()
+}
+
+// Returns a day of the month that begins on `first`, which may be past that month's end.
+fn Weekday.on_or_after(self, day: Int, first: Date) -> Int {
+  day + (Int(self) + 1 - (first.weekday() + day - 1)).floor_mod(7)
+}
+
+// Lists one whole cycle of the rule's changes, starting with the first that's later than `after`.
+// Since every later cycle is the same, this checks the rule for all the years to come.
+internal fn YearlyRule.cycle(self, after: Moment?) -> List<timeline.Change> fails RuleError {
+  for change in @changes { change.validate() }
+  if @changes.is_empty() { return [] }
+
+  in_order = @changes.sorted_by(change => change.face_in(common_year))
+  var listed = List<timeline.Change>(), offset = in_order[in_order.size - 1].offset
+  var year = if after is some(instant) {
+    max(@first_year, year_before(instant))
+  } else {
+    Int(@first_year)
+  }
+
+  loop {
+    for change in in_order {
+      at = change.face_in(year) - if change.clock is :wall { offset.micros() } else { 0 }
+      offset = change.offset
+      if listed.last() is some(previous) {
+        if at <= previous.at { fail :changes_collide(year) }
+      } else if after is some(instant) and at <= instant.micros() {
+        continue
+      }
+
+      if listed.size == cycle_years * in_order.size { return listed }
+      listed.push(timeline.Change { at, offset: offset.micros() })
+    }
+
+    year += 1
+  }
+}
+
+// Returns a year whose changes all come before this instant, and which is at most a few years
+// earlier.
+fn year_before(instant: Moment) -> Int {
+  1970 + instant.micros().floor_div(cycle_micros / cycle_years) - 2
+}

@@ -1,0 +1,96 @@
+import ./samples { american_rule, face, new_york, utc }
+import ./zones { Change, Zone, ZoneTable }
+
+fn zone_with(changes: [YearlyChange]) -> Zone {
+  Zone(ZoneTable { name: "", first_offset: 0s, rule: YearlyRule { changes } })
+}
+
+test "the rule holds in its first cycle, at the seam, and to the end of the calendar" {
+  zone = new_york()
+  spring = utc(each("2007-03-11T07:00", "2406-03-12T07:00", "2407-03-11T07:00", "9999-03-14T07:00"))
+  expect zone.offset_at(spring - 1us) == -5h and zone.offset_at(spring) == -4h
+}
+
+expect new_york().locate(face("2407-03-11T02:30")) is :skipped(_)
+expect new_york().locate(face("9999-11-07T01:30")) is :repeated(_)
+
+test "the rule waits for the table's last change, and for its own first year" {
+  changes: List<Change> = [Change { at: utc("2020-06-01T00:00"), offset: -4h }]
+  source = ZoneTable { name: "", first_offset: -6h, changes, rule: american_rule() }
+  expect Zone(source).offset_at(utc("2020-05-01T00:00")) == -6h
+  expect Zone(source).offset_at(utc("2020-12-01T00:00")) == -5h
+
+  delayed = Zone(ZoneTable { ..source, rule: YearlyRule { ..american_rule(), first_year: 2030 } })
+  expect delayed.offset_at(utc("2029-12-01T00:00")) == -4h
+  expect delayed.offset_at(utc("2030-12-01T00:00")) == -5h
+}
+
+test "a change that spills into the next year still follows the table" {
+  rule = YearlyRule {
+    changes: [YearlyChange { month: 12, day: :fixed(31), at: 96h, clock: :utc, offset: 1h }],
+  }
+
+  changes: List<Change> = [Change { at: utc("2021-01-03T00:00"), offset: 0s }]
+  zone = Zone(ZoneTable { name: "", first_offset: 0s, changes, rule })
+  expect zone.offset_at(utc("2021-01-04T00:00")) == 1h
+}
+
+test "a table may end at either end of a Moment's range" {
+  far = each(-(1 << 59), 1 << 59) * 1us
+  changes: List<Change> = [Change { at: Moment.epoch() + far, offset: 0s }]
+  zone = Zone(ZoneTable { name: "", first_offset: 0s, changes, rule: american_rule() })
+  expect zone.offset_at(utc("2027-07-01T00:00")) == if far < 0s { -4h } else { 0s }
+}
+
+// This finds the day by looking through the calendar.
+fn day_by_search(rule: DayRule, first: Date) -> Date {
+  dates = first.through(first.plus_days(40) else panic("the year isn't the last"))
+  in_month = dates.filter(date => date.month == first.month)
+  match rule {
+    :fixed(day) => in_month[day - 1]
+    :nth(n, weekday) => in_month.filter(date => date.weekday() == Int(weekday) + 1)[n - 1]
+    :last(weekday) => in_month.filter(date => date.weekday() == Int(weekday) + 1).reversed()[0]
+    :on_or_after(day, weekday) =>
+      dates[day - 1..].filter(date => date.weekday() == Int(weekday) + 1)[0]
+  }
+}
+
+type InnerYear = Int where 1 <= it <= 9998
+
+test "any day rule falls on the calendar's day" (
+  year: InnerYear,
+  month: time.Month,
+  day: DayRule,
+  clock: RuleClock,
+) {
+  change = YearlyChange { month, day, at: 2h, clock, offset: 3h }
+  undo = YearlyChange { month: (month + 5) % 12 + 1, day: :fixed(1), at: 0s, offset: 1h }
+  if day is :fixed(n) | :on_or_after(n, _) and n > time.days_in_month(2027, month) {
+    expect zone_with([change, undo]) fails :bad_rule(:no_such_day(_, _))
+    return
+  }
+
+  zone = zone_with([change, undo])
+  midnight = day_by_search(day, Date { year, month, day: 1 }).start_of_day()
+  at = midnight + if clock is :utc { 2h } else { 1h }
+  expect zone.offset_at(at - 1us) == 1h and zone.offset_at(at) == 3h
+}
+
+test "a rule with no changes leaves the offset alone" {
+  expect zone_with([]).offset_at(utc("2027-07-01T00:00")) == 0s
+}
+
+test "a rule that can't be followed every year is refused" {
+  change = YearlyChange { month: 2, day: :last(:sunday), at: 2h, clock: :utc, offset: 1h }
+  expect zone_with([YearlyChange { ..change, day: :fixed(29) }]) fails :bad_rule(
+    :no_such_day(2, 29)
+  )
+  expect zone_with([YearlyChange { ..change, at: -169h }]) fails :bad_rule(:time_too_far(_))
+  expect zone_with([YearlyChange { ..change, offset: 24h }]) fails :bad_rule(:offset_too_large(_))
+  expect zone_with([change, change]) fails :bad_rule(:changes_collide(_))
+
+  // These two only meet in the years when the last Sunday is the 22nd.
+  expect zone_with([YearlyChange { ..change, day: :fixed(22) }, change]) fails :bad_rule(
+    :changes_collide(_)
+  )
+}
