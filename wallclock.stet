@@ -5,6 +5,7 @@ pub module
 
 import ./core/reading
 import ./core/yearly
+import ./core/zoned
 import ./core/zones
 
 pub type FaceMicros = reading.FaceMicros
@@ -27,3 +28,5 @@ pub type Week = yearly.Week
 pub type Weekday = yearly.Weekday
 pub type RuleClock = yearly.RuleClock
 pub type RuleError = yearly.RuleError
+
+pub type ZonedTime = zoned.ZonedTime

@@ -20,6 +20,8 @@ pub const cycle_micros = 146_097 * micros_per_day
 pub type Timeline { first_offset: Offset, changes: List<Change>, repeats_from: Instant? }
   where is_ascending(changes)
 
+pub Timeline is Equal
+
 pub fn is_ascending(changes: [Change]) -> Bool {
   every i in 1..changes.size { changes[i - 1].at < changes[i].at }
 }

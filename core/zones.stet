@@ -38,6 +38,8 @@ pub ZoneError is Shown {
 // A zone never changes, and its copies share one table. A revised table makes another zone.
 pub type Zone { shared_name: Frozen<Text>, internal readonly timeline: Frozen<Timeline> }
 
+pub Zone is Equal
+
 pub fn Zone.new(source: ZoneTable) -> Zone fails ZoneError {
   first_offset = checked_offset(source.first_offset)
   var changes = List<timeline.Change>()
