@@ -30,3 +30,9 @@ pub type RuleClock = yearly.RuleClock
 pub type RuleError = yearly.RuleError
 
 pub type ZonedTime = zoned.ZonedTime
+pub type Policy = zoned.Policy
+pub type IfSkipped = zoned.IfSkipped
+pub type IfRepeated = zoned.IfRepeated
+pub type Resolved = zoned.Resolved
+pub type Resolution = zoned.Resolution
+pub type Rejected = zoned.Rejected

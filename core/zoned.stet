@@ -1,7 +1,9 @@
 // An instant in a zone: converting it, and arithmetic in elapsed time.
 
 import ./reading { OutOfRange, Reading, clock_text, first_micros, last_micros }
-import ./zones { Zone }
+import ./zones { Gap, Zone, moment }
+
+part resolving
 
 pub type ZonedTime {
   pub readonly zone: Zone,

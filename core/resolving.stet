@@ -1,0 +1,118 @@
+// Turning a reading into a time, by the caller's policy.
+
+part of zoned
+
+// The examples are for 02:30, when the clock jumps from 02:00 to 03:00.
+pub type IfSkipped =
+  // Moves back by the length of the jump, to 01:30.
+  | earlier
+  // Moves forward by the length of the jump, to 03:30.
+  | later
+  // Takes the instant of the jump, 03:00.
+  | gap_end
+  | reject
+
+pub type IfRepeated =
+  | earlier
+  | later
+  // Takes the one that has this offset, and rejects the reading if none does.
+  | with_offset(Duration)
+  | reject
+
+// There are no defaults, since only the caller knows which answer does no harm.
+pub data Policy { skipped: IfSkipped, repeated: IfRepeated }
+
+// How a time was arrived at. The last two hold the choice that was applied.
+pub type Resolution = unique | skipped(IfSkipped) | repeated(IfRepeated)
+
+// `time` shows the `wanted` reading, unless that was skipped.
+pub data Resolved { time: ZonedTime, wanted: Reading, how: Resolution }
+
+// The policy rejects the reading. This has what's needed to ask a person which time they meant.
+pub type Rejected = skipped(Reading, Gap) | repeated(Reading, List<Moment>)
+
+pub Rejected is Shown {
+  fn text(self) -> Text {
+    match self {
+      :skipped(reading, gap) => "{reading} never happens, since the clock jumps over it at {gap.at}"
+      :repeated(reading, instants) => "{reading} happens {instants.size} times"
+    }
+  }
+}
+
+pub fn ZonedTime.resolve(zone: Zone, reading: Reading, policy: Policy) -> Resolved
+    fails Rejected | OutOfRange {
+  claim if succeeds { result.wanted == reading and result.obeys(zone, policy) }
+  claim (fails Rejected) == policy.rejects(zone, reading)
+  claim if fails OutOfRange(_) { zone.locate(reading) is :skipped(_) }
+
+  (instant, how) = match zone.locate(reading) {
+    :once(only) => (only, Resolution.unique)
+    :skipped(gap) => (policy.skipped.choose(reading, gap), Resolution.skipped(policy.skipped))
+    :repeated(instants) =>
+      (policy.repeated.choose(reading, instants), Resolution.repeated(policy.repeated))
+  }
+
+  Resolved { time: ZonedTime.at(zone, instant), wanted: reading, how }
+}
+
+fn IfSkipped.choose(self, reading: Reading, gap: Gap) -> Moment {
+  match self {
+    :earlier => instant_with(reading, gap.offset_after)
+    :later => instant_with(reading, gap.offset_before)
+    :gap_end => gap.at
+    :reject => fail Rejected.skipped(reading, gap)
+  }
+}
+
+fn IfRepeated.choose(self, reading: Reading, instants: [Moment]) -> Moment {
+  match self {
+    :earlier => instants[0]
+    :later => instants[instants.size - 1]
+    :with_offset(offset) if instants.has(instant_with(reading, offset)) =>
+      instant_with(reading, offset)
+    :with_offset(_) | :reject => fail Rejected.repeated(reading, instants)
+  }
+}
+
+fn instant_with(reading: Reading, offset: Duration) -> Moment { moment(reading.micros) - offset }
+
+// Whether the time is the one that the policy names for the wanted reading, and `how` says so.
+pub spec fn Resolved.obeys(self, zone: Zone, policy: Policy) -> Bool {
+  occurrence = zone.locate(@wanted)
+  instant = @time.instant
+  identical(@time.zone, zone) and match @how {
+    :unique => occurrence is :once(_) and @time.reading == @wanted
+    :repeated(choice) => choice == policy.repeated
+      and occurrence is :repeated(_)
+      and @time.reading == @wanted
+      and match choice {
+        :earlier => every other: Moment {
+          if zone.shows(@wanted, other) { instant <= other }
+        }
+        :later => every other: Moment {
+          if zone.shows(@wanted, other) { instant >= other }
+        }
+        :with_offset(offset) => zone.offset_at(instant) == offset
+        :reject => false
+      }
+    :skipped(choice) => choice == policy.skipped and occurrence is :skipped(gap) and match choice {
+      :earlier =>
+        instant < gap.at and instant.micros() + gap.offset_after.micros() == @wanted.micros
+      :later =>
+        instant >= gap.at and instant.micros() + gap.offset_before.micros() == @wanted.micros
+      :gap_end => instant == gap.at
+      :reject => false
+    }
+  }
+}
+
+pub spec fn Policy.rejects(self, zone: Zone, reading: Reading) -> Bool {
+  match zone.locate(reading) {
+    :once(_) => false
+    :skipped(_) => @skipped is :reject
+    :repeated(instants) => @repeated is :reject
+      or @repeated is :with_offset(offset)
+        and every instant in instants { zone.offset_at(instant) != offset }
+  }
+}
