@@ -22,8 +22,15 @@ pub type IfRepeated =
 // There are no defaults, since only the caller knows which answer does no harm.
 pub data Policy { skipped: IfSkipped, repeated: IfRepeated }
 
-// How a time was arrived at. The last two hold the choice that was applied.
-pub type Resolution = unique | skipped(IfSkipped) | repeated(IfRepeated)
+// How a time was arrived at.
+pub type Resolution =
+  // The reading happens once.
+  | unique
+  // The instant was left as it was, so there was no reading to resolve.
+  | kept
+  // These hold the choice that was applied.
+  | skipped(IfSkipped)
+  | repeated(IfRepeated)
 
 // `time` shows the `wanted` reading, unless that was skipped.
 pub data Resolved { time: ZonedTime, wanted: Reading, how: Resolution }
@@ -82,6 +89,7 @@ pub spec fn Resolved.obeys(self, zone: Zone, policy: Policy) -> Bool {
   occurrence = zone.locate(@wanted)
   instant = @time.instant
   identical(@time.zone, zone) and match @how {
+    :kept => false
     :unique => occurrence is :once(_) and @time.reading == @wanted
     :repeated(choice) => choice == policy.repeated
       and occurrence is :repeated(_)

@@ -1,9 +1,9 @@
 // An instant in a zone: converting it, and arithmetic in elapsed time.
 
-import ./reading { OutOfRange, Reading, clock_text, first_micros, last_micros }
+import ./reading { OutOfRange, Reading, Span, clock_text, first_micros, last_micros }
 import ./zones { Gap, Zone, moment }
 
-part resolving
+part resolving, moving
 
 pub type ZonedTime {
   pub readonly zone: Zone,

@@ -1,0 +1,68 @@
+// Moving a time to another reading, by clock-face arithmetic.
+
+part of zoned
+
+// Returns the time when the clock has moved on by `span`, however long that takes. Only the final
+// reading is resolved, so a gap along the way doesn't matter.
+pub fn ZonedTime.plus_clock(self, span: Span, policy: Policy) -> Resolved
+    fails Rejected | OutOfRange {
+  claim if succeeds {
+    result.wanted == @reading.plus(span) and result.is_move_of(self, @zone, policy)
+  }
+
+  @move_to(@zone, @reading.plus(span), policy)
+}
+
+pub fn ZonedTime.minus_clock(self, span: Span, policy: Policy) -> Resolved
+    fails Rejected | OutOfRange {
+  claim if succeeds {
+    result.wanted == @reading.minus(span) and result.is_move_of(self, @zone, policy)
+  }
+
+  @move_to(@zone, @reading.minus(span), policy)
+}
+
+// Returns how far this zone's clock moves between the two times, in days and less than a day. In a
+// repeated hour, that can be negative for a later time.
+pub fn ZonedTime.clock_until(self, other: ZonedTime) -> Span fails OutOfRange {
+  claim if succeeds { @zone.shows(@reading.plus(result), other.instant) }
+
+  @reading.until(other.in_zone(@zone).reading)
+}
+
+// A time that's asked to stay where it is does so. Resolving its reading again could swap it for
+// the other half of a repeated hour, or reject it.
+fn ZonedTime.move_to(self, zone: Zone, reading: Reading, policy: Policy) -> Resolved
+    fails Rejected | OutOfRange {
+  claim if succeeds {
+    result.wanted == reading and result.is_move_of(self, zone, policy)
+  }
+
+  claim if fails Rejected(_) { policy.rejects(zone, reading) and not @stays(zone, reading) }
+  claim if fails OutOfRange(_) { zone.locate(reading) is :skipped(_) }
+
+  if reading == @reading and zone.locate(reading) == @zone.locate(reading) { return @kept_in(zone) }
+  ZonedTime.resolve(zone, reading, policy)
+}
+
+fn ZonedTime.kept_in(self, zone: Zone) -> Resolved {
+  time = @in_zone(zone)
+  Resolved { time, wanted: time.reading, how: :kept }
+}
+
+// Whether the reading is this time's own, and happens at the same instants in `zone` as it did.
+pub spec fn ZonedTime.stays(self, zone: Zone, reading: Reading) -> Bool {
+  reading == @reading and zone.locate(reading) == @zone.locate(reading)
+}
+
+// Whether the start was kept because there was nothing to change, or else the policy was obeyed.
+pub spec fn Resolved.is_move_of(self, start: ZonedTime, zone: Zone, policy: Policy) -> Bool {
+  if start.stays(zone, @wanted) {
+    @how is :kept
+      and @time.instant == start.instant
+      and @time.reading == @wanted
+      and identical(@time.zone, zone)
+  } else {
+    @obeys(zone, policy)
+  }
+}

@@ -1,0 +1,46 @@
+import ./samples { apia, face, new_york, utc }
+
+const no_guessing = Policy { skipped: :reject, repeated: :reject }
+
+fn in_new_york(utc_text: Str) -> ZonedTime { ZonedTime.at(new_york(), utc(utc_text)) }
+
+test "tomorrow at nine can be twenty-three hours away" {
+  start = in_new_york("2027-03-13T14:00")
+  end = start.plus_clock(Span { days: 1 }, no_guessing)
+  expect end.time.text() == "2027-03-14T09:00-04:00[New_York]" and end.how == :unique
+  expect start.elapsed_until(end.time) == 23h
+  expect start.clock_until(end.time.in_zone(apia())) == Span { days: 1 }
+  expect end.time.minus_clock(Span { days: 1 }, no_guessing).time == start
+}
+
+test "arithmetic that lands in a gap or a repeat asks the policy" {
+  policy = Policy { skipped: :gap_end, repeated: :later }
+  spring = in_new_york("2027-02-14T07:30").plus_clock(Span { months: 1 }, policy)
+  expect spring.time.text() == "2027-03-14T03:00-04:00[New_York]"
+  expect spring.how == :skipped(:gap_end) and spring.wanted == face("2027-03-14T02:30")
+
+  start = in_new_york("2027-11-07T08:30")
+  fall = start.minus_clock(Span { time: 2h }, policy)
+  expect fall.time.text() == "2027-11-07T01:30-05:00[New_York]" and fall.how == :repeated(:later)
+  expect start.minus_clock(Span { time: 2h }, no_guessing) fails Rejected.repeated(_, _)
+}
+
+test "a gap on the way doesn't matter" {
+  end = in_new_york("2027-02-14T07:30").plus_clock(Span { months: 1, days: 1 }, no_guessing)
+  expect end.time.text() == "2027-03-15T02:30-04:00[New_York]"
+}
+
+test "adding nothing keeps either half of a repeated hour" {
+  start = in_new_york(each("2027-11-07T05:30", "2027-11-07T06:30"))
+  policy = Policy { ..no_guessing, repeated: each(IfRepeated.earlier, :later, :reject) }
+  end = start.plus_clock(Span {}, policy)
+  expect end.time == start and end.how == :kept
+}
+
+test "the clock can show less at a later time" {
+  expect in_new_york("2027-11-07T05:45").clock_until(in_new_york("2027-11-07T06:15"))
+    == Span { time: -30m }
+}
+
+expect in_new_york("2027-01-01T00:00")
+  .plus_clock(Span { years: 8000 }, no_guessing) fails OutOfRange {}
