@@ -36,3 +36,4 @@ pub type IfRepeated = zoned.IfRepeated
 pub type Resolved = zoned.Resolved
 pub type Resolution = zoned.Resolution
 pub type Rejected = zoned.Rejected
+pub type Keep = zoned.Keep

@@ -1,4 +1,4 @@
-// Moving a time to another reading, by clock-face arithmetic.
+// Moving a time to another reading, by clock-face arithmetic, or to a revised zone.
 
 part of zoned
 
@@ -28,6 +28,41 @@ pub fn ZonedTime.clock_until(self, other: ZonedTime) -> Span fails OutOfRange {
   claim if succeeds { @zone.shows(@reading.plus(result), other.instant) }
 
   @reading.until(other.in_zone(@zone).reading)
+}
+
+// What to preserve when a zone's table is revised. A rocket launch keeps its instant, and a
+// dentist's appointment keeps its reading, which the new table may skip or repeat.
+pub type Keep = instant | reading(Policy)
+
+// Carries this time over to a zone that was made from a revised table. If the revision doesn't
+// change when the reading happens, both it and the instant are kept.
+pub fn ZonedTime.revise(self, revised: Zone, keep: Keep) -> Resolved fails Rejected | OutOfRange {
+  claim if keep is :instant {
+    succeeds == is_in_range(revised, @instant.micros())
+      and if succeeds {
+        result.time.instant == @instant
+          and identical(result.time.zone, revised)
+          and result.how is :kept
+      }
+  }
+
+  claim if keep is :reading(policy) {
+    if succeeds {
+      result.wanted == @reading and result.is_move_of(self, revised, policy)
+    } else {
+      policy.rejects(revised, @reading) or revised.locate(@reading) is :skipped(_)
+    }
+  }
+
+  // An appointment never shows another time unless the caller is told.
+  claim if succeeds and keep is :reading(_) {
+    result.time.reading == @reading or result.how is :skipped(_)
+  }
+
+  match keep {
+    :instant => @kept_in(revised)
+    :reading(policy) => @move_to(revised, @reading, policy)
+  }
 }
 
 // A time that's asked to stay where it is does so. Resolving its reading again could swap it for

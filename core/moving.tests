@@ -1,4 +1,5 @@
-import ./samples { apia, face, new_york, utc }
+import ./samples { american_rule, apia, face, new_york, utc }
+import ./zones { Change, ZoneTable }
 
 const no_guessing = Policy { skipped: :reject, repeated: :reject }
 
@@ -44,3 +45,47 @@ test "the clock can show less at a later time" {
 
 expect in_new_york("2027-01-01T00:00")
   .plus_clock(Span { years: 8000 }, no_guessing) fails OutOfRange {}
+
+// New York, with one last change and no rule after it.
+fn revised_to(at: Str, before: Duration, after: Duration) -> Zone {
+  Zone(ZoneTable {
+    name: "Revised",
+    first_offset: before,
+    changes: [Change { at: utc(at), offset: after }],
+  })
+}
+
+test "a revision can keep the instant or the reading" {
+  summer_forever = revised_to("2027-03-14T07:00", -5h, -4h)
+  meeting = in_new_york("2027-12-01T14:00")
+
+  launch = meeting.revise(summer_forever, :instant)
+  expect launch.time.text() == "2027-12-01T10:00-04:00[Revised]" and launch.how == :kept
+
+  dentist = meeting.revise(summer_forever, :reading(no_guessing))
+  expect dentist.time.text() == "2027-12-01T09:00-04:00[Revised]" and dentist.how == :unique
+  expect meeting.elapsed_until(dentist.time) == -1h
+}
+
+test "a reading that a revision skips goes to the policy" {
+  revised = revised_to("2027-03-07T07:00", -5h, -4h)
+  start = in_new_york("2027-03-07T07:30")
+  expect start.revise(revised, :reading(no_guessing)) fails Rejected.skipped(_, _)
+  end = start.revise(revised, :reading(Policy { ..no_guessing, skipped: :later }))
+  expect end.time.text() == "2027-03-07T03:30-04:00[Revised]" and end.how == :skipped(:later)
+}
+
+test "a reading that a revision repeats goes to the policy, though its old instant would do" {
+  revised = revised_to("2027-10-31T06:00", -4h, -5h)
+  start = in_new_york("2027-10-31T05:30")
+  expect start.revise(revised, :reading(no_guessing)) fails Rejected.repeated(_, _)
+  end = start.revise(revised, :reading(Policy { ..no_guessing, repeated: :later }))
+  expect start.elapsed_until(end.time) == 1h and end.how == :repeated(:later)
+}
+
+test "a revision of other years doesn't move a time in a repeated hour" {
+  revised = Zone(ZoneTable { name: "Revised", first_offset: -5h, rule: american_rule() })
+  start = in_new_york("2027-11-07T06:30")
+  end = start.revise(revised, :reading(Policy { ..no_guessing, repeated: :earlier }))
+  expect end.time.text() == "2027-11-07T01:30-05:00[Revised]" and end.how == :kept
+}
