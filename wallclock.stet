@@ -3,6 +3,7 @@
 
 pub module
 
+import ./core/days
 import ./core/reading
 import ./core/yearly
 import ./core/zoned
@@ -37,3 +38,5 @@ pub type Resolved = zoned.Resolved
 pub type Resolution = zoned.Resolution
 pub type Rejected = zoned.Rejected
 pub type Keep = zoned.Keep
+
+pub type Day = days.Day

@@ -1,5 +1,5 @@
-import ./samples { american_rule, apia, face, new_york, utc }
-import ./zones { Change, ZoneTable }
+import ./samples { american_rule, apia, face, new_york, one_change, utc }
+import ./zones { ZoneTable }
 
 const no_guessing = Policy { skipped: :reject, repeated: :reject }
 
@@ -46,17 +46,8 @@ test "the clock can show less at a later time" {
 expect in_new_york("2027-01-01T00:00")
   .plus_clock(Span { years: 8000 }, no_guessing) fails OutOfRange {}
 
-// New York, with one last change and no rule after it.
-fn revised_to(at: Str, before: Duration, after: Duration) -> Zone {
-  Zone(ZoneTable {
-    name: "Revised",
-    first_offset: before,
-    changes: [Change { at: utc(at), offset: after }],
-  })
-}
-
 test "a revision can keep the instant or the reading" {
-  summer_forever = revised_to("2027-03-14T07:00", -5h, -4h)
+  summer_forever = one_change("Revised", -5h, "2027-03-14T07:00", -4h)
   meeting = in_new_york("2027-12-01T14:00")
 
   launch = meeting.revise(summer_forever, :instant)
@@ -68,7 +59,7 @@ test "a revision can keep the instant or the reading" {
 }
 
 test "a reading that a revision skips goes to the policy" {
-  revised = revised_to("2027-03-07T07:00", -5h, -4h)
+  revised = one_change("Revised", -5h, "2027-03-07T07:00", -4h)
   start = in_new_york("2027-03-07T07:30")
   expect start.revise(revised, :reading(no_guessing)) fails Rejected.skipped(_, _)
   end = start.revise(revised, :reading(Policy { ..no_guessing, skipped: :later }))
@@ -76,7 +67,7 @@ test "a reading that a revision skips goes to the policy" {
 }
 
 test "a reading that a revision repeats goes to the policy, though its old instant would do" {
-  revised = revised_to("2027-10-31T06:00", -4h, -5h)
+  revised = one_change("Revised", -4h, "2027-10-31T06:00", -5h)
   start = in_new_york("2027-10-31T05:30")
   expect start.revise(revised, :reading(no_guessing)) fails Rejected.repeated(_, _)
   end = start.revise(revised, :reading(Policy { ..no_guessing, repeated: :later }))

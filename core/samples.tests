@@ -31,11 +31,22 @@ pub fn new_york() -> Zone {
   })
 }
 
-// Samoa crossed the date line, and had no December 30 in 2011.
-pub fn apia() -> Zone {
+pub fn one_change(name: Str, before: Duration, utc_text: Str, after: Duration) -> Zone {
   Zone(ZoneTable {
-    name: "Apia",
-    first_offset: -10h,
-    changes: [Change { at: utc("2011-12-30T10:00"), offset: 14h }],
+    name,
+    first_offset: before,
+    changes: [Change { at: utc(utc_text), offset: after }],
   })
 }
+
+// Samoa crossed the date line, and had no December 30 in 2011.
+pub fn apia() -> Zone { one_change("Apia", -10h, "2011-12-30T10:00", 14h) }
+
+// The clock jumped from 00:00 to 01:00.
+pub fn sao_paulo() -> Zone { one_change("Sao_Paulo", -3h, "2017-10-15T03:00", -2h) }
+
+// The clock goes back from 01:00 to 00:00.
+pub fn havana() -> Zone { one_change("Havana", -4h, "2027-11-07T05:00", -5h) }
+
+// The clock went back from 00:01 to 23:01 of the day before.
+pub fn st_johns() -> Zone { one_change("St_Johns", -150m, "2010-11-07T02:31", -210m) }
