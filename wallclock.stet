@@ -38,5 +38,7 @@ pub type Resolved = zoned.Resolved
 pub type Resolution = zoned.Resolution
 pub type Rejected = zoned.Rejected
 pub type Keep = zoned.Keep
+pub type Step = zoned.Step
+pub type Direction = zoned.Direction
 
 pub type Day = days.Day

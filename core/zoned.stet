@@ -1,9 +1,12 @@
-// An instant in a zone: converting it, and arithmetic in elapsed time.
+// An instant in a zone: converting it, and arithmetic in elapsed time. Its parts have the rest.
 
-import ./reading { OutOfRange, Reading, Span, clock_text, first_micros, last_micros }
+import ./days { Day }
+import ./reading {
+  OutOfRange, Reading, Span, clock_text, first_micros, last_micros, micros_per_day,
+}
 import ./zones { Gap, Zone, moment }
 
-part resolving, moving
+part resolving, moving, rounding
 
 pub type ZonedTime {
   pub readonly zone: Zone,
