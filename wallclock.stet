@@ -3,6 +3,8 @@
 
 pub module
 
+must only panic explicitly
+
 import ./core/days
 import ./core/reading
 import ./core/yearly

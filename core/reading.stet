@@ -98,7 +98,9 @@ pub fn Reading.parse(text: Str) -> Reading? {
   digits = fraction else return whole
   if time_text.size != "00:00:00".size or not (1 <= digits.size <= 6) { return none }
   micros = try digits.pad_end(6, '0').to_u64()
-  Reading { micros: whole.micros + Int(micros) }
+  Reading {
+    micros: FaceMicros.of(i128(micros) + whole.micros) else panic("a fraction is under a second"),
+  }
 }
 
 pub Reading is Shown {

@@ -73,6 +73,8 @@ fn IfSkipped.choose(self, reading: Reading, gap: Gap) -> Moment {
 }
 
 fn IfRepeated.choose(self, reading: Reading, instants: [Moment]) -> Moment {
+  require instants.size >= 2
+
   match self {
     :earlier => instants[0]
     :later => instants[instants.size - 1]

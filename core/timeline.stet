@@ -18,16 +18,18 @@ pub const cycle_micros = 146_097 * micros_per_day
 
 // If there's a `repeats_from`, the cycle that starts there is repeated forever.
 pub type Timeline { first_offset: Offset, changes: List<Change>, repeats_from: Instant? }
-  where is_ascending(changes)
+  claim is_ascending(@changes)
 
 pub Timeline is Equal
 
-pub fn is_ascending(changes: [Change]) -> Bool {
+pub spec fn is_ascending(changes: [Change]) -> Bool {
   every i in 1..changes.size { changes[i - 1].at < changes[i].at }
 }
 
 // `cycle` has the changes of one cycle, which follows the others. It's empty if nothing repeats.
 pub fn Timeline.new(first_offset: Offset, past: [Change], cycle: [Change] = []) -> Timeline {
+  proved require is_ascending(past + cycle)
+
   Timeline { first_offset, changes: past + cycle, repeats_from: cycle.first()?.at }
 }
 

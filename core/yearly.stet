@@ -54,6 +54,9 @@ pub RuleError is Shown {
   }
 }
 
+// A table can end anywhere in a Moment's range, and a cycle of the rule is listed after that.
+type RuleYear = Int where -20_000 <= it <= 25_000
+
 const common_year = 2001
 const week = 168h
 
@@ -68,7 +71,7 @@ fn YearlyChange.validate(self) fails RuleError {
 
 // Returns what the change's own clock shows as it happens, in microseconds. A Date ends in 9999, so
 // this works in the year between 0 and 399 that has the same calendar.
-fn YearlyChange.face_in(self, year: Int) -> Int {
+fn YearlyChange.face_in(self, year: RuleYear) -> Int {
   first = Date { year: year.floor_mod(cycle_years), month: @month, day: 1 }
   day = match @day {
     :fixed(number) => number
@@ -82,25 +85,33 @@ fn YearlyChange.face_in(self, year: Int) -> Int {
 }
 
 // Returns a day of the month that begins on `first`, which may be past that month's end.
-fn Weekday.on_or_after(self, day: Int, first: Date) -> Int {
+fn Weekday.on_or_after(self, day: time.Day, first: Date) -> Int {
+  claim day <= result < day + 7
+
   day + (Int(self) + 1 - (first.weekday() + day - 1)).floor_mod(7)
 }
 
 // Lists one whole cycle of the rule's changes, starting with the first that's later than `after`.
 // Since every later cycle is the same, this checks the rule for all the years to come.
 internal fn YearlyRule.cycle(self, after: Moment?) -> List<timeline.Change> fails RuleError {
+  claim if succeeds { timeline.is_ascending(result) }
+  claim if succeeds and after is some(instant) {
+    every change in result { change.at > instant.micros() }
+  }
+
   for change in @changes { change.validate() }
   if @changes.is_empty() { return [] }
 
   in_order = @changes.sorted_by(change => change.face_in(common_year))
   var listed = List<timeline.Change>(), offset = in_order[in_order.size - 1].offset
-  var year = if after is some(instant) {
+  first_year = if after is some(instant) {
     max(@first_year, year_before(instant))
   } else {
     Int(@first_year)
   }
 
-  loop {
+  // A few more years than a cycle are needed, since the first changes may not be after the table.
+  for year in first_year..first_year + cycle_years + 10 {
     for change in in_order {
       at = change.face_in(year) - if change.clock is :wall { offset.micros() } else { 0 }
       offset = change.offset
@@ -111,11 +122,14 @@ internal fn YearlyRule.cycle(self, after: Moment?) -> List<timeline.Change> fail
       }
 
       if listed.size == cycle_years * in_order.size { return listed }
-      listed.push(timeline.Change { at, offset: offset.micros() })
+      listed.push(timeline.Change {
+        at: Instant.of(at) else panic("the change is near its year"),
+        offset: offset.micros(),
+      })
     }
-
-    year += 1
   }
+
+  panic("a whole cycle has been listed")
 }
 
 // Returns a year whose changes all come before this instant, and which is at most a few years

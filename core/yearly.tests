@@ -94,3 +94,30 @@ test "a rule that can't be followed every year is refused" {
     :changes_collide(_)
   )
 }
+
+type AnyOffset = Duration where -24h < it < 24h
+type AnyTime = Duration where -168h <= it <= 168h
+type AnyChanges = List<(time.Month, DayRule, AnyTime, RuleClock, AnyOffset)> where it.size <= 3
+
+test "any rule after any table is refused, or leaves the table's past alone" (
+  parts: AnyChanges,
+  first_year: time.Year,
+  end: Moment,
+) {
+  changes =
+    parts.map(((month, day, at, clock, offset)) => YearlyChange { month, day, at, clock, offset })
+  source = ZoneTable {
+    name: "",
+    first_offset: 0s,
+    changes: [Change { at: end, offset: 1h }],
+    rule: YearlyRule { changes, first_year },
+  }
+
+  zone = Zone(source) catch reason {
+    expect reason is :bad_rule(:no_such_day(_, _) | :changes_collide(_))
+    return
+  }
+
+  expect zone.offset_at(end) == 1h
+  expect end - 1us == end or zone.offset_at(end - 1us) == 0s
+}
