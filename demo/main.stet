@@ -1,0 +1,70 @@
+// Schedules a few things around New York's clock changes, and then the law changes.
+
+import time
+import wallclock {
+  Change, Day, Policy, Reading, Span, YearlyChange, YearlyRule, Zone, ZoneTable, ZonedTime,
+}
+
+// With `:reject`, a call would fail instead, so that a person could be asked.
+const policy = Policy { skipped: :later, repeated: :earlier }
+
+fn instant(text: Str) -> Moment { time.parse(text) else panic("not a timestamp: {text}") }
+fn reading(text: Str) -> Reading { Reading.parse(text) else panic("not a reading: {text}") }
+
+fn new_york_table() -> ZoneTable {
+  ZoneTable {
+    name: "America/New_York",
+    first_offset: -5h,
+    changes: [
+      Change { at: instant("2026-03-08T07:00:00Z"), offset: -4h },
+      Change { at: instant("2026-11-01T06:00:00Z"), offset: -5h },
+    ],
+    rule: YearlyRule {
+      changes: [
+        YearlyChange { month: 3, day: :nth(2, :sunday), at: 2h, offset: -4h },
+        YearlyChange { month: 11, day: :nth(1, :sunday), at: 2h, offset: -5h },
+      ],
+    },
+  }
+}
+
+fn show_arithmetic(new_york: Zone) {
+  now = ZonedTime.resolve(new_york, reading("2027-03-13T09:00"), policy).time
+  tomorrow = now.plus_clock(Span { days: 1 }, policy).time
+  Console.print("Now:              {now}")
+  Console.print("In UTC:           {now.in_zone(Zone.utc())}")
+  Console.print("Tomorrow at nine: {tomorrow}")
+  Console.print("In 24 hours:      {now.plus_elapsed(24h)}")
+  Console.print("Tomorrow lasts {Day.containing(tomorrow).length() / 1h} hours.")
+}
+
+fn show_alarm(new_york: Zone, wanted: Reading) {
+  alarm = ZonedTime.resolve(new_york, wanted, policy)
+  verdict = match alarm.how {
+    :skipped(_) => "never happens"
+    :repeated(_) => "happens twice"
+    :unique | :kept => "happens once"
+  }
+
+  Console.print("{wanted} {verdict}, so the alarm rings at {alarm.time}")
+}
+
+fn show_revision(new_york: Zone) {
+  var source = new_york_table()
+  source.changes.push(Change { at: instant("2027-03-14T07:00:00Z"), offset: -4h })
+  source.rule = none
+  revised = Zone(source)
+
+  booked = ZonedTime.resolve(new_york, reading("2027-12-01T09:00"), policy).time
+  Console.print("Summer time becomes permanent. Booked for {booked}:")
+  Console.print("  a launch is now at {booked.revise(revised, :instant).time}")
+  Console.print("  the dentist is at  {booked.revise(revised, :reading(policy)).time}")
+}
+
+fn main() {
+  new_york = Zone(new_york_table())
+  show_arithmetic(new_york)
+  show_alarm(new_york, reading("2027-03-14T02:30"))
+  show_alarm(new_york, reading("2027-11-07T01:30"))
+  show_revision(new_york)
+}

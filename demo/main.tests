@@ -1,0 +1,19 @@
+import system { FakeLog, FakeStdout }
+
+test "the demo tells its story" {
+  var stdout = FakeStdout.new()
+  code = with Console = edit stdout, Log = FakeLog.new() { main() }
+  expect code == 0
+  expect stdout.out.utf8_lossy().trim_end() == """
+    Now:              2027-03-13T09:00-05:00[America/New_York]
+    In UTC:           2027-03-13T14:00+00:00[UTC]
+    Tomorrow at nine: 2027-03-14T09:00-04:00[America/New_York]
+    In 24 hours:      2027-03-14T10:00-04:00[America/New_York]
+    Tomorrow lasts 23 hours.
+    2027-03-14T02:30 never happens, so the alarm rings at 2027-03-14T03:30-04:00[America/New_York]
+    2027-11-07T01:30 happens twice, so the alarm rings at 2027-11-07T01:30-04:00[America/New_York]
+    Summer time becomes permanent. Booked for 2027-12-01T09:00-05:00[America/New_York]:
+      a launch is now at 2027-12-01T10:00-04:00[America/New_York]
+      the dentist is at  2027-12-01T09:00-04:00[America/New_York]
+    """
+}
