@@ -1,0 +1,22 @@
+import wallclock { Gap, OutOfRange, Reading, Rejected, RuleError, ZoneError }
+
+test "a table's faults are explained" {
+  expect "{ZoneError.offset_too_large(24h)}" == "the offset 86400s is 24 hours or more from UTC"
+  expect "{ZoneError.change_out_of_order(3)}"
+    == "the change at index 3 isn't later than the one before it"
+  expect "{ZoneError.bad_rule(:no_such_day(2, 29))}"
+    == "the yearly rule can't be used: February doesn't have a day 29 every year"
+  expect "{RuleError.time_too_far(200h)}"
+    == "the time 720000s is more than a week from its day's midnight"
+  expect "{RuleError.changes_collide(2026)}"
+    == "its changes coincide or swap places in the year 2026"
+}
+
+test "a refused time is explained" {
+  (reading, at) = (Reading { micros: 0 }, Moment.epoch())
+  gap = Gap { at, offset_before: 0s, offset_after: 1h }
+  expect "{Rejected.skipped(reading, gap)}"
+    == "1970-01-01T00:00 never happens, since the clock jumps over it at 1970-01-01T00:00:00.000Z"
+  expect "{Rejected.repeated(reading, [at, at + 1h])}" == "1970-01-01T00:00 happens 2 times"
+  expect "{OutOfRange {}}" == "the time is outside the years 0 to 9999"
+}
