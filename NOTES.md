@@ -20,3 +20,20 @@
 6. When a table is revised, I keep whichever I asked for, the instant or the reading, unless the
    result says that the reading is now skipped.
 7. A time that's out of range is refused, and never replaced by a nearby one.
+
+## Other rules
+- An offset is less than 24 hours from UTC. There are no leap seconds.
+- A table's changes have to be in order, with no two at one instant. One that isn't is refused, not sorted.
+- A rule applies from its `first_year`, and only after the table's last change. Until its first change
+  there, the table's last offset holds.
+- A rule's wall-clock time is read by the offset of the rule's own previous change, even the first time.
+- A rule is refused if it names a day that some years lack, if a time is more than a week from its
+  midnight, or if its changes coincide or swap places in any year.
+- A span adds its years and months first, and then its days and time. Subtracting goes in the same
+  order. A day that the new month lacks becomes its last day.
+- `clock_until` answers in days and time, on the first time's clock, and never in months.
+- Rounding counts steps afresh from the start of each day, and the day's end is always round, so a
+  step longer than the day rounds to its start or end. A tie goes up. A step has to be positive.
+- A date that a zone skips is a day with no length.
+- A revised zone needn't have the old one's name.
+- Two times are equal only if their zones are too. To see if they're simultaneous, compare instants.
