@@ -5,6 +5,8 @@ import ./reading { OutOfRange, micros_per_day }
 import ./zoned { ZonedTime }
 import ./zones { Zone, moment }
 
+const last_date = Date { year: 9999, month: 12, day: 31 }
+
 // A day runs from `start` until just before `end`. It's empty if the zone skipped the whole date.
 pub data Day { date: Date, start: Moment, end: Moment }
 
@@ -39,14 +41,15 @@ pub fn Day.containing(time: ZonedTime) -> Day fails OutOfRange {
     result == Day.on(time.zone, result.date) and result.has(time.instant)
   }
 
-  claim if fails {
-    Day.on(time.zone, Date { year: 9999, month: 12, day: 31 }).end <= time.instant
-  }
+  claim if fails { Day.on(time.zone, last_date).end <= time.instant }
+
+  claim terminates
 
   var date = time.reading.date()
   loop {
+    // The clock has reached this date, so the time is in this day or a later one.
     invariant Day.on(time.zone, date).start <= time.instant
-    decreases 3_000_000 - date.day_number()
+    decreases last_date.day_number() - date.day_number()
 
     day = Day.on(time.zone, date)
     if time.instant < day.end { return day }

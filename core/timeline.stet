@@ -102,14 +102,9 @@ pub fn Timeline.instants_showing(self, face: Face) -> List<Int> {
 
   var found = List<Int>(), start = face - micros_per_day
   while start < face + micros_per_day {
-    invariant start >= face - micros_per_day
     invariant every instant in found { instant < start and @face_of(instant) == face }
     invariant every instant: Int {
       if instant < start and @face_of(instant) == face { found.has(instant) }
-    }
-
-    invariant every i in 0..found.size {
-      every j in 0..i { found[j] < found[i] }
     }
 
     decreases face + micros_per_day - start
@@ -133,7 +128,6 @@ pub fn Timeline.first_reaching(self, face: Face) -> Int {
 
   var start = face - micros_per_day
   loop {
-    invariant face - micros_per_day <= start < face + micros_per_day
     invariant every instant: Int {
       if instant < start { @face_of(instant) < face }
     }
