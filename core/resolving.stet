@@ -51,7 +51,17 @@ pub fn ZonedTime.resolve(zone: Zone, reading: Reading, policy: Policy) -> Resolv
     fails Rejected | OutOfRange {
   claim if succeeds { result.wanted == reading and result.obeys(zone, policy) }
   claim (fails Rejected) == policy.rejects(zone, reading)
-  claim if fails OutOfRange(_) { zone.locate(reading) is :skipped(_) }
+  claim if fails Rejected(rejected) { rejected.describes(zone, reading) }
+  claim (fails OutOfRange) == policy.leaves_calendar(zone, reading)
+
+  // No zone or policy puts a reading out of range, except in the calendar's first and last two
+  // days.
+  claim if fails OutOfRange(_) { is_near_an_end(reading) }
+
+  // Whichever instant a person picks from a rejection, the clock shows their reading then.
+  claim if fails Rejected.repeated(_, instants) {
+    every instant in instants { zone.shows(reading, instant) }
+  }
 
   (instant, how) = match zone.locate(reading) {
     :once(only) => (only, Resolution.unique)
@@ -125,4 +135,27 @@ pub spec fn Policy.rejects(self, zone: Zone, reading: Reading) -> Bool {
       or @repeated is :with_offset(offset)
         and every instant in instants { zone.offset_at(instant) != offset }
   }
+}
+
+// Whether the reading is skipped, and the policy names an instant for it that's out of range.
+pub spec fn Policy.leaves_calendar(self, zone: Zone, reading: Reading) -> Bool {
+  zone.locate(reading) is :skipped(gap) and match @skipped {
+    :earlier => not is_in_range(zone, reading.micros - gap.offset_after.micros())
+    :later => not is_in_range(zone, reading.micros - gap.offset_before.micros())
+    :gap_end => not is_in_range(zone, gap.at.micros())
+    :reject => false
+  }
+}
+
+// Whether this holds the reading, and just what `locate` says of it.
+pub spec fn Rejected.describes(self, zone: Zone, reading: Reading) -> Bool {
+  match self {
+    :skipped(wanted, gap) => wanted == reading and zone.locate(reading) == :skipped(gap)
+    :repeated(wanted, instants) => wanted == reading and zone.locate(reading) == :repeated(instants)
+  }
+}
+
+// Whether the reading is in the first two days of the year 0, or the last two of 9999.
+pub spec fn is_near_an_end(reading: Reading) -> Bool {
+  not (first_micros + 2 * micros_per_day <= reading.micros <= last_micros - 2 * micros_per_day)
 }

@@ -1,4 +1,4 @@
-import ./samples { apia, face, new_york, utc }
+import ./samples { apia, face, new_york, one_change, utc }
 import ./zones { Change, ZoneTable }
 
 const strict = Policy { skipped: :reject, repeated: :reject }
@@ -35,14 +35,21 @@ test "a repeated reading is the one that the policy says" {
   expect resolved.how == :repeated(choice)
 }
 
-test "a policy can reject either" {
-  expect ZonedTime.resolve(new_york(), face("2027-03-14T02:30"), strict) fails Rejected.skipped(
-    _, _,
-  )
+test "a rejected gap says when the clock jumps, and between which offsets" {
+  wanted = face("2027-03-14T02:30")
+  gap = Gap { at: utc("2027-03-14T07:00"), offset_before: -5h, offset_after: -4h }
+  expect ZonedTime.resolve(new_york(), wanted, strict) fails Rejected.skipped(reading, found)
+    and reading == wanted
+    and found == gap
+}
+
+test "a rejected repeat lists its instants, earliest first" {
+  wanted = face("2027-11-07T01:30")
+  instants: List<Moment> = [utc("2027-11-07T05:30"), utc("2027-11-07T06:30")]
   policy = Policy { skipped: :later, repeated: each(IfRepeated.reject, :with_offset(-6h)) }
-  expect ZonedTime.resolve(new_york(), face("2027-11-07T01:30"), policy) fails Rejected.repeated(
-    _, _,
-  )
+  expect ZonedTime.resolve(new_york(), wanted, policy) fails Rejected.repeated(reading, found)
+    and reading == wanted
+    and found == instants
 }
 
 test "a reading in a skipped day moves by the whole day" {
@@ -56,4 +63,18 @@ test "a jump off the end of the calendar is refused" {
   zone = Zone(ZoneTable { name: "", first_offset: 0s, changes })
   policy = Policy { ..strict, skipped: :later }
   expect ZonedTime.resolve(zone, face("9999-12-31T23:30"), policy) fails OutOfRange {}
+}
+
+test "a jump at either end of the calendar is refused only by the choices that leave it" {
+  first = one_change("", 0s, "0000-01-01T00:10", 1h)
+  early = face("0000-01-01T00:30")
+  expect ZonedTime.resolve(first, early, Policy { ..strict, skipped: :earlier }) fails OutOfRange {}
+  expect ZonedTime.resolve(first, early, Policy { ..strict, skipped: :later }).time.reading
+    == face("0000-01-01T01:30")
+
+  last = one_change("", 0s, "9999-12-31T22:50", 1h)
+  late = face("9999-12-31T23:30")
+  expect ZonedTime.resolve(last, late, Policy { ..strict, skipped: :later }) fails OutOfRange {}
+  expect ZonedTime.resolve(last, late, Policy { ..strict, skipped: :gap_end }).time.reading
+    == face("9999-12-31T23:50")
 }
