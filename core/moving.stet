@@ -10,6 +10,14 @@ pub fn ZonedTime.plus_clock(self, span: Span, policy: Policy) -> Resolved
     result.wanted == @reading.plus(span) and result.is_move_of(self, @zone, policy)
   }
 
+  claim if @reading.plus(span) returns wanted {
+    (fails Rejected) == @is_move_rejected(@zone, wanted, policy)
+      and (fails OutOfRange) == policy.leaves_calendar(@zone, wanted)
+      and if fails Rejected(rejected) { rejected.describes(@zone, wanted) }
+  } else {
+    fails OutOfRange
+  }
+
   @move_to(@zone, @reading.plus(span), policy)
 }
 
@@ -19,13 +27,23 @@ pub fn ZonedTime.minus_clock(self, span: Span, policy: Policy) -> Resolved
     result.wanted == @reading.minus(span) and result.is_move_of(self, @zone, policy)
   }
 
+  claim if @reading.minus(span) returns wanted {
+    (fails Rejected) == @is_move_rejected(@zone, wanted, policy)
+      and (fails OutOfRange) == policy.leaves_calendar(@zone, wanted)
+      and if fails Rejected(rejected) { rejected.describes(@zone, wanted) }
+  } else {
+    fails OutOfRange
+  }
+
   @move_to(@zone, @reading.minus(span), policy)
 }
 
 // Returns how far this zone's clock moves between the two times, in days and less than a day. In a
 // repeated hour, that can be negative for a later time.
 pub fn ZonedTime.clock_until(self, other: ZonedTime) -> Span fails OutOfRange {
+  claim succeeds == is_in_range(@zone, other.instant.micros())
   claim if succeeds { @zone.shows(@reading.plus(result), other.instant) }
+  claim if succeeds { result.is_days_and_time() }
 
   @reading.until(other.in_zone(@zone).reading)
 }
@@ -73,8 +91,9 @@ fn ZonedTime.move_to(self, zone: Zone, reading: Reading, policy: Policy) -> Reso
     result.wanted == reading and result.is_move_of(self, zone, policy)
   }
 
-  claim if fails Rejected(_) { policy.rejects(zone, reading) and not @stays(zone, reading) }
-  claim if fails OutOfRange(_) { zone.locate(reading) is :skipped(_) }
+  claim (fails Rejected) == @is_move_rejected(zone, reading, policy)
+  claim if fails Rejected(rejected) { rejected.describes(zone, reading) }
+  claim (fails OutOfRange) == policy.leaves_calendar(zone, reading)
 
   if reading == @reading and zone.locate(reading) == @zone.locate(reading) { return @kept_in(zone) }
   ZonedTime.resolve(zone, reading, policy)
@@ -88,6 +107,11 @@ fn ZonedTime.kept_in(self, zone: Zone) -> Resolved {
 // Whether the reading is this time's own, and happens at the same instants in `zone` as it did.
 pub spec fn ZonedTime.stays(self, zone: Zone, reading: Reading) -> Bool {
   reading == @reading and zone.locate(reading) == @zone.locate(reading)
+}
+
+// Whether the reading has to be resolved, and the policy rejects it.
+pub spec fn ZonedTime.is_move_rejected(self, zone: Zone, reading: Reading, policy: Policy) -> Bool {
+  not @stays(zone, reading) and policy.rejects(zone, reading)
 }
 
 // Whether the start was kept because there was nothing to change, or else the policy was obeyed.

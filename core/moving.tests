@@ -31,6 +31,19 @@ test "a gap on the way doesn't matter" {
   expect end.time.text() == "2027-03-15T02:30-04:00[New_York]"
 }
 
+test "a long span to a reading that happens once has an answer under every policy" {
+  policy = Policy {
+    skipped: each(IfSkipped.all),
+    repeated: each(IfRepeated.earlier, :later, :with_offset(0s), :reject),
+  }
+
+  span = each(Span { years: 400 }, Span { days: 146_097 }, Span { time: 24h * 146_097 })
+  start = in_new_york("2027-07-01T13:00")
+  end = start.plus_clock(span, policy)
+  expect end.time.text() == "2427-07-01T09:00-04:00[New_York]" and end.how == :unique
+  expect end.time.minus_clock(span, policy).time == start
+}
+
 test "adding nothing keeps either half of a repeated hour" {
   start = in_new_york(each("2027-11-07T05:30", "2027-11-07T06:30"))
   policy = Policy { ..no_guessing, repeated: each(IfRepeated.earlier, :later, :reject) }
@@ -45,6 +58,11 @@ test "the clock can show less at a later time" {
 
 expect in_new_york("2027-01-01T00:00")
   .plus_clock(Span { years: 8000 }, no_guessing) fails OutOfRange {}
+
+test "the clock can't be read at a time that's outside its calendar" {
+  last = ZonedTime.at(new_york(), utc("9999-12-31T23:00"))
+  expect ZonedTime.at(apia(), Moment.epoch()).clock_until(last) fails OutOfRange {}
+}
 
 test "a revision can keep the instant or the reading" {
   summer_forever = one_change("Revised", -5h, "2027-03-14T07:00", -4h)

@@ -82,10 +82,17 @@ fn Reading.plus_months(self, months: Int) -> Reading {
 // if the other is earlier.
 pub fn Reading.until(self, other: Reading) -> Span {
   claim @plus(result) == other
-  claim -24h < result.time < 24h
+  claim result.is_days_and_time()
 
   distance = other.micros - @micros
   Span { days: distance / micros_per_day, time: distance % micros_per_day * 1us }
+}
+
+// Whether the span is whole days and less than a day, which don't have opposite signs.
+pub spec fn Span.is_days_and_time(self) -> Bool {
+  @years == 0
+    and @months == 0
+    and (@days >= 0 and 0s <= @time < 24h or @days <= 0 and -24h < @time <= 0s)
 }
 
 // Reads a date and a time such as 2027-03-14T09:00, with optional seconds and up to six digits of a
