@@ -56,20 +56,29 @@ pub type Keep = instant | reading(Policy)
 // change when the reading happens, both it and the instant are kept.
 pub fn ZonedTime.revise(self, revised: Zone, keep: Keep) -> Resolved fails Rejected | OutOfRange {
   claim if keep is :instant {
-    succeeds == is_in_range(revised, @instant.micros())
-      and if succeeds {
-        result.time.instant == @instant
-          and identical(result.time.zone, revised)
-          and result.how is :kept
-      }
+    if is_in_range(revised, @instant.micros()) {
+      succeeds
+        and result.time.instant == @instant
+        and identical(result.time.zone, revised)
+        and result.wanted == result.time.reading
+        and result.how is :kept
+    } else {
+      fails OutOfRange
+    }
   }
 
   claim if keep is :reading(policy) {
-    if succeeds {
-      result.wanted == @reading and result.is_move_of(self, revised, policy)
-    } else {
-      policy.rejects(revised, @reading) or revised.locate(@reading) is :skipped(_)
-    }
+    (fails Rejected) == @is_move_rejected(revised, @reading, policy)
+      and (fails OutOfRange) == policy.leaves_calendar(revised, @reading)
+      and (if fails Rejected(rejected) { rejected.describes(revised, @reading) })
+      and if succeeds {
+        result.wanted == @reading and result.is_move_of(self, revised, policy)
+      }
+  }
+
+  // An appointment is never lost to a revision, unless the caller asked for that.
+  claim if keep is :reading(policy) and policy.always_chooses() and not is_near_an_end(@reading) {
+    succeeds
   }
 
   // An appointment never shows another time unless the caller is told.

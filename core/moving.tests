@@ -70,6 +70,7 @@ test "a revision can keep the instant or the reading" {
 
   launch = meeting.revise(summer_forever, :instant)
   expect launch.time.text() == "2027-12-01T10:00-04:00[Revised]" and launch.how == :kept
+  expect launch.wanted == face("2027-12-01T10:00")
 
   dentist = meeting.revise(summer_forever, :reading(no_guessing))
   expect dentist.time.text() == "2027-12-01T09:00-04:00[Revised]" and dentist.how == :unique
@@ -79,9 +80,19 @@ test "a revision can keep the instant or the reading" {
 test "a reading that a revision skips goes to the policy" {
   revised = one_change("Revised", -5h, "2027-03-07T07:00", -4h)
   start = in_new_york("2027-03-07T07:30")
-  expect start.revise(revised, :reading(no_guessing)) fails Rejected.skipped(_, _)
-  end = start.revise(revised, :reading(Policy { ..no_guessing, skipped: :later }))
-  expect end.time.text() == "2027-03-07T03:30-04:00[Revised]" and end.how == :skipped(:later)
+  gap = Gap { at: utc("2027-03-07T07:00"), offset_before: -5h, offset_after: -4h }
+  expect start.revise(revised, :reading(no_guessing)) fails Rejected.skipped(reading, found)
+    and reading == start.reading
+    and found == gap
+
+  (choice, expected) = each(
+    (IfSkipped.earlier, "2027-03-07T01:30-05:00[Revised]"),
+    (IfSkipped.later, "2027-03-07T03:30-04:00[Revised]"),
+    (IfSkipped.gap_end, "2027-03-07T03:00-04:00[Revised]"),
+  )
+
+  end = start.revise(revised, :reading(Policy { ..no_guessing, skipped: choice }))
+  expect end.time.text() == expected and end.how == :skipped(choice) and end.wanted == start.reading
 }
 
 test "a reading that a revision repeats goes to the policy, though its old instant would do" {
@@ -97,4 +108,10 @@ test "a revision of other years doesn't move a time in a repeated hour" {
   start = in_new_york("2027-11-07T06:30")
   end = start.revise(revised, :reading(Policy { ..no_guessing, repeated: :earlier }))
   expect end.time.text() == "2027-11-07T01:30-05:00[Revised]" and end.how == :kept
+}
+
+test "a revision can't keep an instant that it moves out of the calendar" {
+  last = ZonedTime.at(Zone.utc(), utc("9999-12-31T23:00"))
+  expect last.revise(apia(), :instant) fails OutOfRange {}
+  expect last.revise(apia(), :reading(no_guessing)).time.reading == last.reading
 }

@@ -34,6 +34,7 @@ pub type Resolution =
 
 // `time` shows the `wanted` reading, unless that was skipped.
 pub data Resolved { time: ZonedTime, wanted: Reading, how: Resolution }
+  where (time.reading != wanted) == (how is :skipped(_))
 
 // The policy rejects the reading. This has what's needed to ask a person which time they meant.
 pub type Rejected = skipped(Reading, Gap) | repeated(Reading, List<Moment>)
@@ -135,6 +136,11 @@ pub spec fn Policy.rejects(self, zone: Zone, reading: Reading) -> Bool {
       or @repeated is :with_offset(offset)
         and every instant in instants { zone.offset_at(instant) != offset }
   }
+}
+
+// Whether the policy has an answer for every skipped or repeated reading.
+pub spec fn Policy.always_chooses(self) -> Bool {
+  @skipped is not :reject and @repeated is :earlier | :later
 }
 
 // Whether the reading is skipped, and the policy names an instant for it that's out of range.
