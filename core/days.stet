@@ -41,7 +41,7 @@ pub fn Day.containing(time: ZonedTime) -> Day fails OutOfRange {
     result == Day.on(time.zone, result.date) and result.has(time.instant)
   }
 
-  claim if fails { Day.on(time.zone, last_date).end <= time.instant }
+  claim fails == (Day.on(time.zone, last_date).end <= time.instant)
 
   claim terminates
 
@@ -59,7 +59,11 @@ pub fn Day.containing(time: ZonedTime) -> Day fails OutOfRange {
 
 pub fn Day.has(self, instant: Moment) -> Bool { @start <= instant < @end }
 
-pub fn Day.length(self) -> Duration { @end - @start }
+pub fn Day.length(self) -> Duration {
+  claim result.micros() == @end.micros() - @start.micros()
+
+  @end - @start
+}
 
 pub proof fn days_leave_no_gap(zone: Zone, date: Date, next: Date) {
   require next.day_number() == date.day_number() + 1

@@ -77,7 +77,9 @@ pub fn ZonedTime.revise(self, revised: Zone, keep: Keep) -> Resolved fails Rejec
   }
 
   // An appointment is never lost to a revision, unless the caller asked for that.
-  claim if keep is :reading(policy) and policy.always_chooses() and not is_near_an_end(@reading) {
+  claim if keep is :reading(policy)
+      and policy.always_chooses()
+      and not is_near_an_end(@reading, days: 2) {
     succeeds
   }
 

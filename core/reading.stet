@@ -28,6 +28,12 @@ pub fn Reading.new(date: Date, time_of_day: TimeOfDay) -> Reading {
 }
 
 pub fn Reading.from_micros(micros: Int) -> Reading fails OutOfRange {
+  claim if first_micros <= micros <= last_micros {
+    succeeds and result.micros == micros
+  } else {
+    fails
+  }
+
   Reading { micros: FaceMicros.of(micros) else fail OutOfRange {} }
 }
 

@@ -57,7 +57,7 @@ pub fn ZonedTime.resolve(zone: Zone, reading: Reading, policy: Policy) -> Resolv
 
   // No zone or policy puts a reading out of range, except in the calendar's first and last two
   // days.
-  claim if fails OutOfRange(_) { is_near_an_end(reading) }
+  claim if fails OutOfRange(_) { is_near_an_end(reading, days: 2) }
 
   // Whichever instant a person picks from a rejection, the clock shows their reading then.
   claim if fails Rejected.repeated(_, instants) {
@@ -161,7 +161,8 @@ pub spec fn Rejected.describes(self, zone: Zone, reading: Reading) -> Bool {
   }
 }
 
-// Whether the reading is in the first two days of the year 0, or the last two of 9999.
-pub spec fn is_near_an_end(reading: Reading) -> Bool {
-  not (first_micros + 2 * micros_per_day <= reading.micros <= last_micros - 2 * micros_per_day)
+// Whether the reading is in the first few days of the year 0, or the last few of 9999.
+pub spec fn is_near_an_end(reading: Reading, days: Int) -> Bool {
+  margin = days * micros_per_day
+  not (first_micros + margin <= reading.micros <= last_micros - margin)
 }

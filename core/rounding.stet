@@ -14,7 +14,9 @@ pub type Direction = down | up | nearest
 // half of a repeated hour, choose `:with_offset(time.offset())`.
 pub fn ZonedTime.round_clock(self, step: Step, direction: Direction, policy: Policy) -> Resolved
     fails Rejected | OutOfRange {
-  spec midnight = @reading.date().day_number() * micros_per_day
+  spec midnight = @reading.micros.floor_div(micros_per_day) * micros_per_day
+  spec target =
+    midnight + rounding_of(@reading.micros - midnight, micros_per_day, step.micros(), direction)
 
   claim if succeeds {
     result.is_move_of(self, @zone, policy)
@@ -27,6 +29,14 @@ pub fn ZonedTime.round_clock(self, step: Step, direction: Direction, policy: Pol
       )
   }
 
+  claim if Reading.from_micros(target) returns wanted {
+    (fails Rejected) == @is_move_rejected(@zone, wanted, policy)
+      and (fails OutOfRange) == policy.leaves_calendar(@zone, wanted)
+      and if fails Rejected(rejected) { rejected.describes(@zone, wanted) }
+  } else {
+    fails OutOfRange
+  }
+
   into_day = @reading.micros.floor_mod(micros_per_day) * 1us
   shift = round_within(into_day, 24h, step, direction) - into_day
   @move_to(@zone, @reading.plus(Span { time: shift }), policy)
@@ -35,10 +45,12 @@ pub fn ZonedTime.round_clock(self, step: Step, direction: Direction, policy: Pol
 // Rounds the time that has elapsed since the local day began to a multiple of `step`.
 pub fn ZonedTime.round_elapsed(self, step: Step, direction: Direction) -> ZonedTime
     fails OutOfRange {
+  claim succeeds == @rounds_into_range(step, direction)
   claim if succeeds { result.is_rounding_of(self, step, direction) }
   claim if succeeds and direction is :down { result.instant <= @instant }
   claim if succeeds and direction is :up { result.instant >= @instant }
   claim if succeeds { (result.instant - @instant).abs() < step }
+  claim if fails { is_near_an_end(@reading, days: 5) }
 
   day = Day.containing(self)
   ZonedTime.at(@zone, day.start + round_within(@instant - day.start, day.length(), step, direction))
@@ -46,8 +58,14 @@ pub fn ZonedTime.round_elapsed(self, step: Step, direction: Direction) -> ZonedT
 
 // Rounds to the start of this local day or the next. `nearest` goes by elapsed time.
 pub fn ZonedTime.round_to_day(self, direction: Direction) -> ZonedTime fails OutOfRange {
+  claim succeeds
+    == (Day.containing(self) returns day and @rounds_into_range(day.length(), direction))
   claim if succeeds {
     result.is_rounding_of(self, Day.containing(self).length(), direction)
+  }
+
+  claim if succeeds and Day.containing(self) returns day {
+    result.instant == day.start or result.instant == day.end
   }
 
   @round_elapsed(Day.containing(self).length(), direction)
@@ -56,6 +74,7 @@ pub fn ZonedTime.round_to_day(self, direction: Direction) -> ZonedTime fails Out
 fn round_within(value: Duration, length: Duration, step: Step, direction: Direction) -> Duration {
   require 0s <= value < length
   claim is_rounding(value.micros(), result.micros(), length.micros(), step.micros(), direction)
+  claim result.micros() == rounding_of(value.micros(), length.micros(), step.micros(), direction)
 
   below = value - value % step
   if below == value { return value }
@@ -89,6 +108,30 @@ pub spec fn is_rounding(
           or (rounded - value).abs() == (other - value).abs() and rounded >= other
       }
     }
+  }
+}
+
+// The value that `is_rounding` describes, for claims about calls that have no result to name.
+pub spec fn rounding_of(value: Int, length: Int, step: Int, direction: Direction) -> Int {
+  claim if 0 <= value < length and step > 0 { is_rounding(value, result, length, step, direction) }
+
+  if step <= 0 { return value }
+  below = value.floor_div(step) * step
+  above = min(value.ceil_div(step) * step, length)
+  if direction is :down or direction is :nearest and 2 * value < below + above {
+    below
+  } else {
+    above
+  }
+}
+
+// Whether this time has a day, and rounding the time that has elapsed in it stays in the calendar.
+pub spec fn ZonedTime.rounds_into_range(self, step: Duration, direction: Direction) -> Bool {
+  Day.containing(self) returns day and {
+    start = day.start.micros()
+    elapsed =
+      rounding_of(@instant.micros() - start, day.length().micros(), step.micros(), direction)
+    is_in_range(@zone, start + elapsed)
   }
 }
 

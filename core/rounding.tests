@@ -67,3 +67,11 @@ test "rounding up past the calendar is refused" {
   expect late.round_clock(1h, :up, refuse_both) fails OutOfRange {}
   expect late.round_to_day(:up) fails OutOfRange {}
 }
+
+test "rounding down stays in the calendar, in its first day and its last" {
+  date = each("0000-01-01", "9999-12-31")
+  late = ZonedTime.at(Zone.utc(), utc("{date}T23:30"))
+  expect late.round_clock(1h, :down, refuse_both).time.reading == face("{date}T23:00")
+  expect late.round_elapsed(1h, :down).reading == face("{date}T23:00")
+  expect late.round_to_day(:down).reading == face("{date}T00:00")
+}
