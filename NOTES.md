@@ -30,7 +30,8 @@
 - A rule is refused if it names a day that some years lack, if a time is more than a week from its
   midnight, or if its changes coincide or swap places in any year.
 - A span adds its years and months first, and then its days and time. Subtracting goes in the same
-  order. A day that the new month lacks becomes its last day.
+  order. A day that the new month lacks becomes its last day. If the years and months leave the
+  calendar, the span is refused, even if its days would come back.
 - `clock_until` answers in days and time, on the first time's clock, and never in months.
 - Rounding counts steps afresh from the start of each day, and the day's end is always round, so a
   step longer than the day rounds to its start or end. A tie goes up. A step has to be positive.

@@ -24,6 +24,9 @@ pub data Reading { micros: FaceMicros }
 pub Reading is Ordered
 
 pub fn Reading.new(date: Date, time_of_day: TimeOfDay) -> Reading {
+  claim result.date() == date and result.time_of_day() == time_of_day
+  claim result.micros % 1000 == 0
+
   Reading { micros: date.day_number() * micros_per_day + time_of_day.ms_since_midnight() * 1000 }
 }
 
@@ -37,12 +40,20 @@ pub fn Reading.from_micros(micros: Int) -> Reading fails OutOfRange {
   Reading { micros: FaceMicros.of(micros) else fail OutOfRange {} }
 }
 
-pub fn Reading.date(self) -> Date { Date.from_day_number(@micros.floor_div(micros_per_day)) }
+pub fn Reading.date(self) -> Date {
+  claim 0 <= @micros - result.day_number() * micros_per_day < micros_per_day
+
+  Date.from_day_number(@micros.floor_div(micros_per_day))
+}
 
 // A TimeOfDay has only milliseconds, so this leaves out anything finer.
 pub fn Reading.time_of_day(self) -> TimeOfDay {
+  claim 0 <= @since_midnight() - result.ms_since_midnight() * 1000 < 1000
+
   TimeOfDay.from_ms_since_midnight(@micros.floor_mod(micros_per_day) / 1000)
 }
+
+pub spec fn Reading.since_midnight(self) -> Int { @micros - @date().day_number() * micros_per_day }
 
 // An amount of clock-face time. Any part may be negative. How long it lasts depends on where and
 // when it's added.
@@ -56,6 +67,12 @@ pub fn Reading.plus(self, span: Span) -> Reading fails OutOfRange {
     if first_micros <= wanted <= last_micros { succeeds and result.micros == wanted } else { fails }
   }
 
+  claim if @moved_by(span.total_months(), span.rest()) is some(wanted) {
+    succeeds and result.micros == wanted
+  } else {
+    fails
+  }
+
   @moved(span, 1)
 }
 
@@ -66,7 +83,30 @@ pub fn Reading.minus(self, span: Span) -> Reading fails OutOfRange {
     if first_micros <= wanted <= last_micros { succeeds and result.micros == wanted } else { fails }
   }
 
+  claim if @moved_by(-span.total_months(), -span.rest()) is some(wanted) {
+    succeeds and result.micros == wanted
+  } else {
+    fails
+  }
+
   @moved(span, -1)
+}
+
+pub spec fn Span.total_months(self) -> Int { @years * 12 + @months }
+
+// The span's days and time, in microseconds.
+pub spec fn Span.rest(self) -> Int { @days * micros_per_day + @time.micros() }
+
+// The reading that's some months and then some microseconds away, unless either step leaves the
+// calendar.
+pub spec fn Reading.moved_by(self, months: Int, micros: Int) -> Int? {
+  from = @date()
+  index = from.year * 12 + from.month - 1 + months
+  if not (0 <= index < 10_000 * 12) { return none }
+  (year, month) = (index / 12, index % 12 + 1)
+  date = Date { year, month, day: min(from.day, time.days_in_month(year, month)) }
+  wanted = date.day_number() * micros_per_day + @since_midnight() + micros
+  if first_micros <= wanted <= last_micros { wanted } else { none }
 }
 
 type Sign = Int where -1 <= it <= 1

@@ -84,3 +84,9 @@ test "the span between two readings has one sign" {
   expect early.until(late) == Span { days: 1, time: 23h }
   expect late.until(early) == Span { days: -1, time: -23h }
 }
+
+test "a span is refused if its months leave the calendar, even if its days would come back" {
+  start = face("9999-12-15T09:00")
+  expect start.plus(Span { months: 1, days: -31 }) fails OutOfRange {}
+  expect start.plus(Span { years: 1, months: -12, days: 1 }) == face("9999-12-16T09:00")
+}
