@@ -29,6 +29,12 @@ pub spec fn is_ascending(changes: [Change]) -> Bool {
 // `cycle` has the changes of one cycle, which follows the others. It's empty if nothing repeats.
 pub fn Timeline.new(first_offset: Offset, past: [Change], cycle: [Change] = []) -> Timeline {
   proved require is_ascending(past + cycle)
+  claim every instant: Int {
+    if cycle.is_empty() or instant < cycle[0].at {
+      result.offset_of(instant)
+        == (past.last_where(change => change.at <= instant)?.offset else first_offset)
+    }
+  }
 
   Timeline { first_offset, changes: past + cycle, repeats_from: cycle.first()?.at }
 }

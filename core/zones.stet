@@ -41,6 +41,27 @@ pub type Zone { shared_name: Frozen<Text>, internal readonly timeline: Frozen<Ti
 pub Zone is Equal
 
 pub fn Zone.new(source: ZoneTable) -> Zone fails ZoneError {
+  claim if succeeds { source.is_well_formed() and result.name() == source.name }
+  claim if succeeds {
+    every instant: Moment {
+      if not source.is_rule_due(instant) {
+        result.offset_at(instant) == source.listed_offset(instant)
+      }
+    }
+  }
+
+  // A table is only refused for a fault that it has.
+  claim if fails :offset_too_large(offset) {
+    offset.abs() >= 24h
+      and (offset == source.first_offset or source.changes.any(change => change.offset == offset))
+  }
+
+  claim if fails :change_out_of_order(index) {
+    0 < index < source.changes.size and source.changes[index].at <= source.changes[index - 1].at
+  }
+
+  claim if fails :bad_rule(_) { source.rule is not none }
+
   first_offset = checked_offset(source.first_offset)
   var changes = List<timeline.Change>()
   for index, change in source.changes {
@@ -60,11 +81,30 @@ pub fn Zone.new(source: ZoneTable) -> Zone fails ZoneError {
   }
 }
 
+// Whether the table's offsets are all under a day, and its changes are in order.
+pub spec fn ZoneTable.is_well_formed(self) -> Bool {
+  @first_offset.abs() < 24h
+    and (every change in @changes { change.offset.abs() < 24h })
+    and every i in 1..@changes.size { @changes[i - 1].at < @changes[i].at }
+}
+
+// The offset that the table's own changes give an instant, without its rule.
+pub spec fn ZoneTable.listed_offset(self, instant: Moment) -> Duration {
+  @changes.last_where(change => change.at <= instant)?.offset else @first_offset
+}
+
+// Whether the table has a rule, and the instant is after all of its own changes.
+pub spec fn ZoneTable.is_rule_due(self, instant: Moment) -> Bool {
+  @rule is not none and every change in @changes { change.at < instant }
+}
+
 fn checked_offset(offset: Duration) -> Offset {
   Offset.of(offset.micros()) else fail ZoneError.offset_too_large(offset)
 }
 
 pub fn Zone.utc() -> Zone {
+  claim every instant: Moment { result.offset_at(instant) == 0s }
+
   Zone { shared_name: Frozen.of("UTC"), timeline: Frozen.of(Timeline.new(0, [])) }
 }
 
