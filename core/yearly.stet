@@ -4,6 +4,8 @@ import time { Date }
 import ./reading { micros_per_day }
 import ./timeline { Instant, cycle_micros, cycle_years }
 
+part yearly_meaning, yearly_lemmas
+
 pub type Weekday = monday | tuesday | wednesday | thursday | friday | saturday | sunday
 
 // Every month has four of each weekday. For a fifth, use `last`.
@@ -61,6 +63,9 @@ const common_year = 2001
 const week = 168h
 
 fn YearlyChange.validate(self) fails RuleError {
+  claim succeeds == @is_valid()
+  claim if fails reason { @has_fault(reason) }
+
   if @day is :fixed(day) | :on_or_after(day, _) and day > time.days_in_month(common_year, @month) {
     fail :no_such_day(@month, day)
   }
@@ -72,6 +77,8 @@ fn YearlyChange.validate(self) fails RuleError {
 // Returns what the change's own clock shows as it happens, in microseconds. A Date ends in 9999, so
 // this works in the year between 0 and 399 that has the same calendar.
 fn YearlyChange.face_in(self, year: RuleYear) -> Int {
+  claim result == @face_of(year)
+
   first = Date { year: year.floor_mod(cycle_years), month: @month, day: 1 }
   day = match @day {
     :fixed(number) => number
@@ -80,6 +87,8 @@ fn YearlyChange.face_in(self, year: RuleYear) -> Int {
     :on_or_after(number, weekday) => weekday.on_or_after(number, first)
   }
 
+  prove @falls_on(first.year, first.day_number() + day - 1)
+  proof day_repeats(self, first.year, year.floor_div(cycle_years))
   midnight = (first.day_number() + day - 1) * micros_per_day
   year.floor_div(cycle_years) * cycle_micros + midnight + @at.micros()
 }
@@ -87,6 +96,7 @@ fn YearlyChange.face_in(self, year: RuleYear) -> Int {
 // Returns a day of the month that begins on `first`, which may be past that month's end.
 fn Weekday.on_or_after(self, day: time.Day, first: Date) -> Int {
   claim day <= result < day + 7
+  claim @is_on(first.day_number() + result - 1)
 
   day + (Int(self) + 1 - (first.weekday() + day - 1)).floor_mod(7)
 }

@@ -1,0 +1,95 @@
+// What a yearly rule means, for the claims. Nothing here is run. Years have no limit, and days
+// count from 1970-01-01.
+
+part of yearly
+
+// The day on which a month of the Gregorian calendar begins.
+pub spec fn first_day_of(year: Int, month: time.Month) -> Int {
+  opaque
+
+  claim if 0 <= year <= 9999 { result == Date { year, month, day: 1 }.day_number() }
+
+  leap_days = year.ceil_div(4) - year.ceil_div(100) + year.ceil_div(400)
+  days_before = [0, 31, 59, 90, 120, 151, 181, 212, 243, 273, 304, 334][month - 1]
+  365 * year + leap_days + days_before + (if month > 2 and is_leap(year) { 1 } else { 0 }) - 719_528
+}
+
+pub spec fn is_leap(year: Int) -> Bool {
+  year.floor_mod(4) == 0 and (year.floor_mod(100) != 0 or year.floor_mod(400) == 0)
+}
+
+pub spec fn length_of(year: Int, month: time.Month) -> Int {
+  if month == 2 and is_leap(year) {
+    29
+  } else {
+    [31, 28, 31, 30, 31, 30, 31, 31, 30, 31, 30, 31][month - 1]
+  }
+}
+
+// 1970-01-05 was a Monday.
+pub spec fn Weekday.is_on(self, day: Int) -> Bool {
+  (day - 4).floor_mod(7) == match self {
+    :monday => 0
+    :tuesday => 1
+    :wednesday => 2
+    :thursday => 3
+    :friday => 4
+    :saturday => 5
+    :sunday => 6
+  }
+}
+
+// Whether this is the day that the change names in a year.
+pub spec fn YearlyChange.falls_on(self, year: Int, day: Int) -> Bool {
+  of_month = day - first_day_of(year, @month) + 1
+  match @day {
+    :fixed(number) => of_month == number
+    :nth(n, weekday) => weekday.is_on(day) and of_month.ceil_div(7) == n
+    :last(weekday) => weekday.is_on(day) and of_month <= length_of(year, @month) < of_month + 7
+    :on_or_after(number, weekday) => weekday.is_on(day) and number <= of_month < number + 7
+  }
+}
+
+pub spec fn YearlyChange.day_in(self, year: Int) -> Int {
+  opaque
+
+  claim every day: Int {
+    if @falls_on(year, day) { day == result }
+  }
+
+  claim @falls_on(year, result)
+
+  first = first_day_of(year, @month)
+  (from, weekday) = match @day {
+    :fixed(number) => return first + number - 1
+    :nth(n, weekday) => (first + 7 * (n - 1), weekday)
+    :last(weekday) => (first + length_of(year, @month) - 7, weekday)
+    :on_or_after(number, weekday) => (first + number - 1, weekday)
+  }
+
+  from + (Int(weekday) + 4 - from).floor_mod(7)
+}
+
+// What the change's own clock shows as it happens, in microseconds.
+pub spec fn YearlyChange.face_of(self, year: Int) -> Int {
+  @day_in(year) * micros_per_day + @at.micros()
+}
+
+pub spec fn YearlyChange.is_valid(self) -> Bool {
+  @at.abs() <= 24h * 7 and @offset.abs() < 24h and not @lacks_day()
+}
+
+// Whether the change names a day that its month lacks in a year that isn't a leap year.
+pub spec fn YearlyChange.lacks_day(self) -> Bool {
+  @day is :fixed(number) | :on_or_after(number, _) and number > length_of(1, @month)
+}
+
+pub spec fn YearlyChange.has_fault(self, reason: RuleError) -> Bool {
+  match reason {
+    :no_such_day(month, day) =>
+      @lacks_day() and month == @month and @day is :fixed(n) | :on_or_after(n, _) and n == day
+    :time_too_far(at) => at == @at and at.abs() > 24h * 7
+    :offset_too_large(offset) => offset == @offset and offset.abs() >= 24h
+    :changes_collide(_) => false
+  }
+}
