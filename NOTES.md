@@ -29,6 +29,9 @@
 - A rule's wall-clock time is read by the offset of the rule's own previous change, even the first time.
 - A rule is refused if it names a day that some years lack, if a time is more than a week from its
   midnight, or if its changes coincide or swap places in any year.
+- A rule's changes are put in order by their dates and times as written, whichever clock those are on,
+  and two that tie stay as listed. If they don't happen in that order, or one spills past the next
+  year's first, that counts as swapping places.
 - A span adds its years and months first, and then its days and time. Subtracting goes in the same
   order. A day that the new month lacks becomes its last day. If the years and months leave the
   calendar, the span is refused, even if its days would come back.

@@ -33,10 +33,21 @@ pub fn Timeline.new(first_offset: Offset, past: [Change], cycle: [Change] = []) 
     if cycle.is_empty() or instant < cycle[0].at {
       result.offset_of(instant)
         == (past.last_where(change => change.at <= instant)?.offset else first_offset)
+    } else {
+      result.offset_of(instant) == repeating_offset(cycle, instant)
     }
   }
 
   Timeline { first_offset, changes: past + cycle, repeats_from: cycle.first()?.at }
+}
+
+// The offset at an instant, if these changes are made again every 400 years.
+pub spec fn repeating_offset(cycle: [Change], instant: Int) -> Int {
+  opaque
+
+  first = cycle.first() else return 0
+  within = first.at + (instant - first.at).floor_mod(cycle_micros)
+  cycle.last_where(change => change.at <= within)?.offset else first.offset
 }
 
 // The offset at an instant, which after the first cycle is that of the matching instant within it.

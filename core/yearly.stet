@@ -61,6 +61,7 @@ type RuleYear = Int where -20_000 <= it <= 25_000
 
 const common_year = 2001
 const week = 168h
+const mean_year = cycle_micros / cycle_years
 
 fn YearlyChange.validate(self) fails RuleError {
   claim succeeds == @is_valid()
@@ -101,6 +102,14 @@ fn Weekday.on_or_after(self, day: time.Day, first: Date) -> Int {
   day + (Int(self) + 1 - (first.weekday() + day - 1)).floor_mod(7)
 }
 
+// The changes go by their dates and times as they're written, whichever clock those are on.
+internal fn YearlyRule.in_order(self) -> List<YearlyChange> {
+  claim is_permutation(result, @changes)
+  claim every i in 1..result.size { result[i - 1].face_of(2001) <= result[i].face_of(2001) }
+
+  @changes.sorted_by(change => change.face_in(common_year))
+}
+
 // Lists one whole cycle of the rule's changes, starting with the first that's later than `after`.
 // Since every later cycle is the same, this checks the rule for all the years to come.
 internal fn YearlyRule.cycle(self, after: Moment?) -> List<timeline.Change> fails RuleError {
@@ -109,10 +118,22 @@ internal fn YearlyRule.cycle(self, after: Moment?) -> List<timeline.Change> fail
     every change in result { change.at > instant.micros() }
   }
 
+  claim if succeeds { @is_valid() }
+  claim if fails reason { @has_fault(reason) }
+  claim if succeeds {
+    every instant: Int {
+      if result.is_empty() or instant < result[0].at {
+        not @has_begun(after, instant)
+      } else {
+        @has_begun(after, instant) and @gives(instant, timeline.repeating_offset(result, instant))
+      }
+    }
+  }
+
   for change in @changes { change.validate() }
   if @changes.is_empty() { return [] }
 
-  in_order = @changes.sorted_by(change => change.face_in(common_year))
+  in_order = @in_order()
   var listed = List<timeline.Change>(), offset = in_order[in_order.size - 1].offset
   first_year = if after is some(instant) {
     max(@first_year, year_before(instant))
@@ -120,18 +141,36 @@ internal fn YearlyRule.cycle(self, after: Moment?) -> List<timeline.Change> fail
     Int(@first_year)
   }
 
+  spec var first = first_year * in_order.size
+  proof numbering(in_order, first_year - 1, in_order.size - 1)
+  prove every number: Int {
+    if number < first { not @makes(number, after) }
+  } by {
+    earlier_years_are_past(in_order, number, first_year)
+  }
+
   // A few more years than a cycle are needed, since the first changes may not be after the table.
   for year in first_year..first_year + cycle_years + 10 {
-    for change in in_order {
+    invariant @is_listing(after, first, listed, year * in_order.size, offset)
+
+    for index, change in in_order {
+      invariant @is_listing(after, first, listed, year * in_order.size + index, offset)
+
+      proof numbering(in_order, year, index)
       at = change.face_in(year) - if change.clock is :wall { offset.micros() } else { 0 }
       offset = change.offset
       if listed.last() is some(previous) {
         if at <= previous.at { fail :changes_collide(year) }
       } else if after is some(instant) and at <= instant.micros() {
+        spec first += 1
         continue
       }
 
-      if listed.size == cycle_years * in_order.size { return listed }
+      if listed.size == cycle_years * in_order.size {
+        proof cycle_is_enough(self, after, first, listed)
+        return listed
+      }
+
       listed.push(timeline.Change {
         at: Instant.of(at) else panic("the change is near its year"),
         offset: offset.micros(),
@@ -144,6 +183,4 @@ internal fn YearlyRule.cycle(self, after: Moment?) -> List<timeline.Change> fail
 
 // Returns a year whose changes all come before this instant, and which is at most a few years
 // earlier.
-fn year_before(instant: Moment) -> Int {
-  1970 + instant.micros().floor_div(cycle_micros / cycle_years) - 2
-}
+fn year_before(instant: Moment) -> Int { 1970 + instant.micros().floor_div(mean_year) - 2 }

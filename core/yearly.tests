@@ -121,3 +121,14 @@ test "any rule after any table is refused, or leaves the table's past alone" (
   expect zone.offset_at(end) == 1h
   expect end - 1us == end or zone.offset_at(end - 1us) == 0s
 }
+
+test "changes that don't happen in the order of their written times are refused" {
+  // At +10:00, 02:00 on the wall is nine hours before 01:00 in UTC.
+  on_wall = YearlyChange { month: 3, day: :fixed(1), at: 2h, offset: 11h }
+  in_utc = YearlyChange { month: 3, day: :fixed(1), at: 1h, clock: :utc, offset: 10h }
+  expect zone_with([on_wall, in_utc]) fails :bad_rule(:changes_collide(_))
+
+  spilling = YearlyChange { month: 12, day: :fixed(31), at: 96h, offset: 1h }
+  passed = YearlyChange { month: 1, day: :fixed(2), at: 0s, offset: 0s }
+  expect zone_with([passed, spilling]) fails :bad_rule(:changes_collide(_))
+}

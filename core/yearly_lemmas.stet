@@ -11,3 +11,190 @@ proof fn day_repeats(change: YearlyChange, year: Int, cycles: Int) {
   prove first_day_of(later, change.month) == first_day_of(year, change.month) + 146_097 * cycles
   prove change.falls_on(later, change.day_in(year) + 146_097 * cycles)
 }
+
+// A change is within a few weeks of the year that it would be in if all years were of one length.
+proof fn stays_near_year(change: YearlyChange, year: Int) {
+  require change.is_valid()
+
+  claim (year - 1970) * mean_year - 12 * micros_per_day <= change.face_of(year)
+  claim change.face_of(year) <= (year - 1969) * mean_year + 18 * micros_per_day
+
+  first = first_day_of(year, change.month)
+  prove first <= change.day_in(year) <= first + 37
+  prove (year - 1970) * 146_097 - 1200 <= first * 400 <= (year - 1970) * 146_097 + 338 * 400
+}
+
+proof fn numbering(in_order: [YearlyChange], year: Int, index: Int) {
+  require 0 <= index < in_order.size
+
+  spec number = year * in_order.size + index
+  spec change = in_order[index]
+
+  claim numbered_offset(in_order, number) == change.offset.micros()
+  claim numbered_instant(in_order, number)
+    == change.face_of(year)
+      - if change.clock is :wall { numbered_offset(in_order, number - 1) } else { 0 }
+
+  prove number.floor_div(in_order.size) == year and number.floor_mod(in_order.size) == index
+}
+
+proof fn offset_repeats(in_order: [YearlyChange], number: Int, cycles: Int) {
+  require in_order.size > 0
+
+  claim numbered_offset(in_order, number + cycles * 400 * in_order.size)
+    == numbered_offset(in_order, number)
+
+  (year, index) = (number.floor_div(in_order.size), number.floor_mod(in_order.size))
+  numbering(in_order, year, index)
+  numbering(in_order, year + 400 * cycles, index)
+}
+
+proof fn instant_repeats(in_order: [YearlyChange], number: Int, cycles: Int) {
+  require in_order.size > 0
+
+  claim numbered_instant(in_order, number + cycles * 400 * in_order.size)
+    == numbered_instant(in_order, number) + cycles * cycle_micros
+
+  (year, index) = (number.floor_div(in_order.size), number.floor_mod(in_order.size))
+  numbering(in_order, year, index)
+  numbering(in_order, year + 400 * cycles, index)
+  offset_repeats(in_order, number - 1, cycles)
+  day_repeats(in_order[index], year, cycles)
+}
+
+proof fn earlier_years_are_past(in_order: [YearlyChange], number: Int, year: Int) {
+  require in_order.size > 0,
+    in_order.all(change => change.is_valid()),
+    number < year * in_order.size
+
+  claim numbered_instant(in_order, number) <= (year - 1969) * mean_year
+
+  (its_year, index) = (number.floor_div(in_order.size), number.floor_mod(in_order.size))
+  prove its_year < year
+  numbering(in_order, its_year, index)
+  stays_near_year(in_order[index], its_year)
+  prove numbered_offset(in_order, number - 1) > -micros_per_day
+}
+
+// Whether these are the rule's changes, starting with the one that's numbered `first`.
+spec fn lists(in_order: [YearlyChange], first: Int, listed: [timeline.Change]) -> Bool {
+  every i in 0..listed.size {
+    listed[i].at == numbered_instant(in_order, first + i)
+      and listed[i].offset == numbered_offset(in_order, first + i)
+  }
+}
+
+// Whether they're 400 years of changes, in order, and the next change is later still.
+spec fn lists_cycle(in_order: [YearlyChange], first: Int, listed: [timeline.Change]) -> Bool {
+  in_order.size > 0
+    and listed.size == 400 * in_order.size
+    and lists(in_order, first, listed)
+    and timeline.is_ascending(listed)
+    and precedes_next(in_order, first + listed.size - 1)
+}
+
+// Any change is one of the listed ones, moved by whole cycles.
+proof fn cycle_covers(
+  in_order: [YearlyChange],
+  first: Int,
+  listed: [timeline.Change],
+  number: Int,
+) {
+  require lists_cycle(in_order, first, listed)
+
+  spec cycles = (number - first).floor_div(listed.size)
+  spec i = (number - first).floor_mod(listed.size)
+  spec end = if i + 1 < listed.size { listed[i + 1].at } else { listed[0].at + cycle_micros }
+
+  claim numbered_offset(in_order, number) == listed[i].offset
+  claim numbered_instant(in_order, number) == listed[i].at + cycles * cycle_micros
+  claim numbered_instant(in_order, number + 1) == end + cycles * cycle_micros
+  claim listed[0].at <= listed[i].at < end <= listed[0].at + cycle_micros
+
+  prove number == first + i + cycles * 400 * in_order.size
+  offset_repeats(in_order, first + i, cycles)
+  instant_repeats(in_order, first + i, cycles)
+  instant_repeats(in_order, first + i + 1, cycles)
+  instant_repeats(in_order, first, 1)
+  prove listed[listed.size - 1].at < listed[0].at + cycle_micros
+}
+
+proof fn cycle_gives(
+  in_order: [YearlyChange],
+  first: Int,
+  listed: [timeline.Change],
+  number: Int,
+  instant: Int,
+) {
+  require lists_cycle(in_order, first, listed)
+  require numbered_instant(in_order, number) <= instant < numbered_instant(in_order, number + 1)
+
+  claim timeline.repeating_offset(listed, instant) == numbered_offset(in_order, number)
+
+  cycle_covers(in_order, first, listed, number)
+  cycles = (number - first).floor_div(listed.size)
+  i = (number - first).floor_mod(listed.size)
+  within = instant - cycles * cycle_micros
+  prove within == listed[0].at + (instant - listed[0].at).floor_mod(cycle_micros)
+  prove listed.find_last_where(change => change.at <= within) == some(i)
+}
+
+spec fn YearlyRule.makes_none_before(self, first: Int, after: Moment?) -> Bool {
+  every number: Int {
+    if number < first { not @makes(number, after) }
+  }
+}
+
+// One cycle, from the first change that's made, stands for the whole rule.
+proof fn cycle_is_enough(rule: YearlyRule, after: Moment?, first: Int, listed: [timeline.Change]) {
+  require lists_cycle(rule.in_order(), first, listed)
+  require 0 <= first <= Int.max_value(),
+    rule.makes(first, after),
+    rule.makes_none_before(first, after)
+
+  claim every number: Int { precedes_next(rule.in_order(), number) } by {
+    cycle_covers(rule.in_order(), first, listed, number)
+  }
+
+  claim every instant: Int { rule.has_begun(after, instant) == (instant >= listed[0].at) }
+  claim every instant: Int {
+    rule.gives(instant, timeline.repeating_offset(listed, instant))
+  }
+
+  in_order = rule.in_order()
+  prove every number: Int {
+    if number >= first { numbered_instant(in_order, number) >= listed[0].at }
+  } by {
+    cycle_covers(in_order, first, listed, number)
+  }
+
+  prove numbered_instant(in_order, first) == listed[0].at
+  prove every number: Int {
+    every instant: Int {
+      if numbered_instant(in_order, number) <= instant < numbered_instant(in_order, number + 1) {
+        timeline.repeating_offset(listed, instant) == numbered_offset(in_order, number)
+      }
+    }
+  } by {
+    cycle_gives(in_order, first, listed, number, instant)
+  }
+}
+
+// Whether `listed` has all the changes that are made before number `next`, and `offset` is the one
+// before that.
+spec fn YearlyRule.is_listing(
+  self,
+  after: Moment?,
+  first: Int,
+  listed: [timeline.Change],
+  next: Int,
+  offset: Duration,
+) -> Bool {
+  first >= @first_year * @changes.size
+    and first + listed.size == next
+    and @makes_none_before(first, after)
+    and (listed.is_empty() or @makes(first, after))
+    and lists(@in_order(), first, listed)
+    and timeline.is_ascending(listed)
+    and offset.micros() == numbered_offset(@in_order(), next - 1)
+}

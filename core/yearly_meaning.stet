@@ -93,3 +93,69 @@ pub spec fn YearlyChange.has_fault(self, reason: RuleError) -> Bool {
     :changes_collide(_) => false
   }
 }
+
+// A rule's changes are numbered through the years, starting with 0 for the first in the year 0.
+pub spec fn numbered_offset(in_order: [YearlyChange], number: Int) -> Int {
+  opaque
+
+  if in_order.is_empty() { return 0 }
+  in_order[number.floor_mod(in_order.size)].offset.micros()
+}
+
+pub spec fn numbered_instant(in_order: [YearlyChange], number: Int) -> Int {
+  opaque
+
+  if in_order.is_empty() { return 0 }
+  change = in_order[number.floor_mod(in_order.size)]
+  face = change.face_of(number.floor_div(in_order.size))
+  match change.clock {
+    :utc => face
+    :wall => face - numbered_offset(in_order, number - 1)
+  }
+}
+
+// Whether this change comes before the next one.
+pub spec fn precedes_next(in_order: [YearlyChange], number: Int) -> Bool {
+  numbered_instant(in_order, number) < numbered_instant(in_order, number + 1)
+}
+
+// Whether this change is made, in a zone whose table ends at `after`.
+pub spec fn YearlyRule.makes(self, number: Int, after: Moment?) -> Bool {
+  not @changes.is_empty()
+    and number >= @first_year * @changes.size
+    and if after is some(end) { numbered_instant(@in_order(), number) > end.micros() }
+}
+
+// Whether the rule has made a change by this instant.
+pub spec fn YearlyRule.has_begun(self, after: Moment?, instant: Int) -> Bool {
+  any number: Int {
+    @makes(number, after) and numbered_instant(@in_order(), number) <= instant
+  }
+}
+
+// Whether this is the offset of the rule's latest change at this instant.
+pub spec fn YearlyRule.gives(self, instant: Int, offset: Int) -> Bool {
+  every number: Int {
+    if numbered_instant(@in_order(), number)
+        <= instant
+        < numbered_instant(@in_order(), number + 1) {
+      offset == numbered_offset(@in_order(), number)
+    }
+  }
+}
+
+// Whether the rule can be followed in every year.
+pub spec fn YearlyRule.is_valid(self) -> Bool {
+  @changes.all(change => change.is_valid())
+    and (@changes.is_empty() or every number: Int { precedes_next(@in_order(), number) })
+}
+
+pub spec fn YearlyRule.has_fault(self, reason: RuleError) -> Bool {
+  if reason is :changes_collide(year) {
+    any index in 0..@changes.size {
+      not precedes_next(@in_order(), year * @changes.size + index - 1)
+    }
+  } else {
+    @changes.any(change => change.has_fault(reason))
+  }
+}

@@ -43,11 +43,12 @@ pub Zone is Equal
 pub fn Zone.new(source: ZoneTable) -> Zone fails ZoneError {
   claim if succeeds { source.is_well_formed() and result.name() == source.name }
   claim if succeeds {
-    every instant: Moment {
-      if not source.is_rule_due(instant) {
-        result.offset_at(instant) == source.listed_offset(instant)
-      }
-    }
+    every instant: Moment { source.gives(instant, result.offset_at(instant)) }
+  }
+
+  // A rule never rewrites the table's past.
+  claim if succeeds {
+    every change in source.changes { result.offset_at(change.at) == change.offset }
   }
 
   // A table is only refused for a fault that it has.
@@ -60,7 +61,7 @@ pub fn Zone.new(source: ZoneTable) -> Zone fails ZoneError {
     0 < index < source.changes.size and source.changes[index].at <= source.changes[index - 1].at
   }
 
-  claim if fails :bad_rule(_) { source.rule is not none }
+  claim if fails :bad_rule(reason) { source.rule is some(rule) and rule.has_fault(reason) }
 
   first_offset = checked_offset(source.first_offset)
   var changes = List<timeline.Change>()
@@ -81,21 +82,21 @@ pub fn Zone.new(source: ZoneTable) -> Zone fails ZoneError {
   }
 }
 
-// Whether the table's offsets are all under a day, and its changes are in order.
+// Whether the table's offsets are all under a day, its changes are in order, and its rule is valid.
 pub spec fn ZoneTable.is_well_formed(self) -> Bool {
   @first_offset.abs() < 24h
     and (every change in @changes { change.offset.abs() < 24h })
-    and every i in 1..@changes.size { @changes[i - 1].at < @changes[i].at }
+    and (every i in 1..@changes.size { @changes[i - 1].at < @changes[i].at })
+    and if @rule is some(rule) { rule.is_valid() }
 }
 
-// The offset that the table's own changes give an instant, without its rule.
-pub spec fn ZoneTable.listed_offset(self, instant: Moment) -> Duration {
-  @changes.last_where(change => change.at <= instant)?.offset else @first_offset
-}
-
-// Whether the table has a rule, and the instant is after all of its own changes.
-pub spec fn ZoneTable.is_rule_due(self, instant: Moment) -> Bool {
-  @rule is not none and every change in @changes { change.at < instant }
+// Whether this is the offset of the latest change at this instant, by the table or by its rule.
+pub spec fn ZoneTable.gives(self, instant: Moment, offset: Duration) -> Bool {
+  if @rule is some(rule) and rule.has_begun(@changes.last()?.at, instant.micros()) {
+    rule.gives(instant.micros(), offset.micros())
+  } else {
+    offset == (@changes.last_where(change => change.at <= instant)?.offset else @first_offset)
+  }
 }
 
 fn checked_offset(offset: Duration) -> Offset {
