@@ -120,6 +120,7 @@ internal fn YearlyRule.cycle(self, after: Moment?) -> List<timeline.Change> fail
 
   claim if succeeds { @is_valid() }
   claim if fails reason { @has_fault(reason) }
+  claim never panics
   claim if succeeds {
     every instant: Int {
       if result.is_empty() or instant < result[0].at {
@@ -152,16 +153,22 @@ internal fn YearlyRule.cycle(self, after: Moment?) -> List<timeline.Change> fail
   // A few more years than a cycle are needed, since the first changes may not be after the table.
   for year in first_year..first_year + cycle_years + 10 {
     invariant @is_listing(after, first, listed, year * in_order.size, offset)
+    invariant first <= (first_year + 4) * in_order.size
+      and listed.size <= cycle_years * in_order.size
 
     for index, change in in_order {
       invariant @is_listing(after, first, listed, year * in_order.size + index, offset)
+      invariant first <= (first_year + 4) * in_order.size
+        and listed.size <= cycle_years * in_order.size
 
+      proof stays_near_year(change, year)
       proof numbering(in_order, year, index)
       at = change.face_in(year) - if change.clock is :wall { offset.micros() } else { 0 }
       offset = change.offset
       if listed.last() is some(previous) {
         if at <= previous.at { fail :changes_collide(year) }
       } else if after is some(instant) and at <= instant.micros() {
+        prove year < first_year + 4
         spec first += 1
         continue
       }

@@ -51,6 +51,9 @@ pub fn Zone.new(source: ZoneTable) -> Zone fails ZoneError {
     every change in source.changes { result.offset_at(change.at) == change.offset }
   }
 
+  claim never panics
+  claim terminates
+
   // A table is only refused for a fault that it has.
   claim if fails :offset_too_large(offset) {
     offset.abs() >= 24h
