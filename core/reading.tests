@@ -41,6 +41,17 @@ test "a reading comes back from its text and its JSON" (reading: Reading) {
   expect json.decode<Reading>(json.encode(reading)) == reading
 }
 
+test "a reading is read as another implementation writes it" (reading: Reading) {
+  written = time.format(Moment.epoch() + reading.micros * 1us)
+  expect Reading.parse(written.trim_suffix("Z")) == reading
+}
+
+test "a fraction of any length is part of the calendar's last second" {
+  digits = each(1..=6)
+  reading = face("9999-12-31T23:59:59.{"9".repeat(digits)}")
+  expect reading.micros == last_micros + 1 - 10.pow(6 - digits)
+}
+
 test "a reading keeps its date and time of day" (date: Date, time_of_day: TimeOfDay) {
   reading = Reading(date, time_of_day)
   expect reading.date() == date and reading.time_of_day() == time_of_day

@@ -1,5 +1,7 @@
-import ./samples { apia, new_york, utc }
-import ./zones { ZoneTable }
+import time { Date }
+import ./samples { american_rule, apia, new_york, utc }
+import ./yearly { YearlyRule }
+import ./zones { Change, ZoneTable }
 
 test "converting changes the reading and keeps the instant" {
   start = ZonedTime.at(new_york(), utc("2027-03-14T13:00"))
@@ -8,6 +10,31 @@ test "converting changes the reading and keeps the instant" {
   expect start.in_zone(Zone.utc()).text() == "2027-03-14T13:00+00:00[UTC]"
   expect start.in_zone(apia()).in_zone(new_york()) == start
   expect start.elapsed_until(start.in_zone(apia())) == 0s
+}
+
+test "two times are equal only if their instants, names and tables all are" {
+  source = ZoneTable { name: "Here", first_offset: 1h }
+  start = ZonedTime.at(Zone(source), Moment.epoch())
+  expect start.in_zone(Zone(source)) == start
+  expect start.plus_elapsed(1us) != start
+
+  other = each(
+    ZoneTable { ..source, name: "There" },
+    ZoneTable { ..source, changes: [Change { at: utc("2030-01-01T00:00"), offset: 2h }] },
+    ZoneTable { ..source, rule: YearlyRule { ..american_rule(), first_year: 2030 } },
+  )
+
+  moved = start.in_zone(Zone(other))
+  expect moved.reading == start.reading and moved != start
+}
+
+type OffsetMinutes = Int where -1440 < it < 1440
+
+test "another parser finds the instant in a time's text" (date: Date, minutes: OffsetMinutes) {
+  zone = Zone(ZoneTable { name: "Here", first_offset: minutes * 1m })
+  instant = date.start_of_day() + 12h + 34m + 56s + 789us
+  zoned = ZonedTime.at(zone, instant) catch _ { return }
+  expect time.parse(zoned.text().trim_suffix("[Here]")) == instant
 }
 
 test "an offset's seconds are printed" {

@@ -8,6 +8,7 @@ test "a table's faults are explained" {
     == "the yearly rule can't be used: February doesn't have a day 29 every year"
   expect "{RuleError.time_too_far(200h)}"
     == "the time 720000s is more than a week from its day's midnight"
+  expect "{RuleError.offset_too_large(-24h)}" == "the offset -86400s is 24 hours or more from UTC"
   expect "{RuleError.changes_collide(2026)}"
     == "its changes coincide or swap places in the year 2026"
 }
@@ -18,5 +19,7 @@ test "a refused time is explained" {
   expect "{Rejected.skipped(reading, gap)}"
     == "1970-01-01T00:00 never happens, since the clock jumps over it at 1970-01-01T00:00:00.000Z"
   expect "{Rejected.repeated(reading, [at, at + 1h])}" == "1970-01-01T00:00 happens 2 times"
+  expect "{Rejected.repeated(reading, [at, at + 1h, at + 2h])}"
+    == "1970-01-01T00:00 happens 3 times"
   expect "{OutOfRange {}}" == "the time is outside the years 0 to 9999"
 }
