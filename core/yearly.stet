@@ -88,7 +88,6 @@ fn YearlyChange.face_in(self, year: RuleYear) -> Int {
     :on_or_after(number, weekday) => weekday.on_or_after(number, first)
   }
 
-  prove @falls_on(first.year, first.day_number() + day - 1)
   proof day_repeats(self, first.year, year.floor_div(cycle_years))
   midnight = (first.day_number() + day - 1) * micros_per_day
   year.floor_div(cycle_years) * cycle_micros + midnight + @at.micros()

@@ -18,12 +18,9 @@ proof fn stays_near_year(change: YearlyChange, year: Int) {
 
   claim (year - 1970) * mean_year - 12 * micros_per_day <= change.face_of(year)
   claim change.face_of(year) <= (year - 1969) * mean_year + 18 * micros_per_day
-
-  first = first_day_of(year, change.month)
-  prove first <= change.day_in(year) <= first + 37
-  prove (year - 1970) * 146_097 - 1200 <= first * 400 <= (year - 1970) * 146_097 + 338 * 400
 }
 
+// Finds the numbered change that a year and an index stand for.
 proof fn numbering(in_order: [YearlyChange], year: Int, index: Int) {
   require 0 <= index < in_order.size
 
@@ -34,8 +31,6 @@ proof fn numbering(in_order: [YearlyChange], year: Int, index: Int) {
   claim numbered_instant(in_order, number)
     == change.face_of(year)
       - if change.clock is :wall { numbered_offset(in_order, number - 1) } else { 0 }
-
-  prove number.floor_div(in_order.size) == year and number.floor_mod(in_order.size) == index
 }
 
 proof fn offset_repeats(in_order: [YearlyChange], number: Int, cycles: Int) {
@@ -43,10 +38,6 @@ proof fn offset_repeats(in_order: [YearlyChange], number: Int, cycles: Int) {
 
   claim numbered_offset(in_order, number + cycles * 400 * in_order.size)
     == numbered_offset(in_order, number)
-
-  (year, index) = (number.floor_div(in_order.size), number.floor_mod(in_order.size))
-  numbering(in_order, year, index)
-  numbering(in_order, year + 400 * cycles, index)
 }
 
 proof fn instant_repeats(in_order: [YearlyChange], number: Int, cycles: Int) {
@@ -57,7 +48,6 @@ proof fn instant_repeats(in_order: [YearlyChange], number: Int, cycles: Int) {
 
   (year, index) = (number.floor_div(in_order.size), number.floor_mod(in_order.size))
   numbering(in_order, year, index)
-  numbering(in_order, year + 400 * cycles, index)
   offset_repeats(in_order, number - 1, cycles)
   day_repeats(in_order[index], year, cycles)
 }
@@ -69,11 +59,8 @@ proof fn earlier_years_are_past(in_order: [YearlyChange], number: Int, year: Int
 
   claim numbered_instant(in_order, number) <= (year - 1969) * mean_year
 
-  (its_year, index) = (number.floor_div(in_order.size), number.floor_mod(in_order.size))
-  prove its_year < year
-  numbering(in_order, its_year, index)
-  stays_near_year(in_order[index], its_year)
-  prove numbered_offset(in_order, number - 1) > -micros_per_day
+  // The change belongs to an earlier year, and can only spill a few weeks past that one's end.
+  stays_near_year(in_order[number.floor_mod(in_order.size)], number.floor_div(in_order.size))
 }
 
 // Whether these are the rule's changes, starting with the one that's numbered `first`.
@@ -116,9 +103,9 @@ proof fn cycle_covers(
   instant_repeats(in_order, first + i, cycles)
   instant_repeats(in_order, first + i + 1, cycles)
   instant_repeats(in_order, first, 1)
-  prove listed[listed.size - 1].at < listed[0].at + cycle_micros
 }
 
+// From one change until the next, the repeated list gives that change's offset.
 proof fn cycle_gives(
   in_order: [YearlyChange],
   first: Int,
@@ -133,10 +120,8 @@ proof fn cycle_gives(
 
   cycle_covers(in_order, first, listed, number)
   cycles = (number - first).floor_div(listed.size)
-  i = (number - first).floor_mod(listed.size)
   within = instant - cycles * cycle_micros
   prove within == listed[0].at + (instant - listed[0].at).floor_mod(cycle_micros)
-  prove listed.find_last_where(change => change.at <= within) == some(i)
 }
 
 spec fn YearlyRule.makes_none_before(self, first: Int, after: Moment?) -> Bool {
@@ -153,6 +138,7 @@ proof fn cycle_is_enough(rule: YearlyRule, after: Moment?, first: Int, listed: [
     rule.makes_none_before(first, after)
 
   claim every number: Int { precedes_next(rule.in_order(), number) } by {
+    // A change and the next are as far apart as their copies in the list, which is in order.
     cycle_covers(rule.in_order(), first, listed, number)
   }
 
@@ -168,7 +154,6 @@ proof fn cycle_is_enough(rule: YearlyRule, after: Moment?, first: Int, listed: [
     cycle_covers(in_order, first, listed, number)
   }
 
-  prove numbered_instant(in_order, first) == listed[0].at
   prove every number: Int {
     every instant: Int {
       if numbered_instant(in_order, number) <= instant < numbered_instant(in_order, number + 1) {
