@@ -9,6 +9,8 @@
 - **Does the policy apply when there's nothing to change?** Here it doesn't. Adding nothing, rounding
   a round time, or a revision that doesn't touch a reading keeps the instant, and the result says
   `kept`. Otherwise a revision for 2030 could move a time in 2027 by an hour.
+- **Is a span out of range if only its months are?** Here it is, so a month less 31 days from
+  9999-12-15 is refused, though it would end where it began.
 
 ## Rules that must always hold
 1. Converting my time to another zone never changes the instant.
@@ -20,6 +22,10 @@
 6. When a table is revised, I keep whichever I asked for, the instant or the reading, unless the
    result says that the reading is now skipped.
 7. A time that's out of range is refused, and never replaced by a nearby one.
+8. A call that has an answer gives it. A reading is rejected only if my policy says to, and then I'm
+   told when it happens, or which jump skipped it.
+9. A result's time shows its wanted reading, unless the result says that the reading was skipped.
+10. A zone has the offsets that my table and its rule give, in every year.
 
 ## Other rules
 - An offset is less than 24 hours from UTC. There are no leap seconds.
@@ -39,5 +45,8 @@
 - Rounding counts steps afresh from the start of each day, and the day's end is always round, so a
   step longer than the day rounds to its start or end. A tie goes up. A step has to be positive.
 - A date that a zone skips is a day with no length.
+- If a clock reaches the year 10000 and is turned back, the times after that have no day. Finding
+  their day, or rounding them by elapsed time or to a day, is refused as out of range.
+- After a revision that keeps the instant, `wanted` is the reading that the revised zone shows.
 - A revised zone needn't have the old one's name.
 - Two times are equal only if their zones are too. To see if they're simultaneous, compare instants.

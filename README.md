@@ -68,17 +68,25 @@ To round without leaving your half of a repeated hour, choose `:with_offset(time
 A yearly change's day is `:fixed(21)`, `:nth(2, :sunday)`, `:last(:sunday)` or `:on_or_after(23, :friday)`. Its time is on the wall clock before the change, unless it says `clock: :utc`. Make each zone once and keep it, since that works out 400 years of its rule. Copies are cheap.
 
 ## What's proved
-These hold for every zone, given the list of changes that was made from its table and rule.
-- Converting between zones never changes the instant, and fails only if the reading is out of range.
+These hold for every table, rule, time and policy. They rely on the claims of Stet's `time` module.
+- A zone's offset at any instant is that of the latest change that its table or its yearly rule has made. A table is refused exactly when it breaks one of the limits in NOTES.md, and the error names a fault that it has.
+- Converting between zones never changes the instant, and fails exactly when the reading is out of range.
 - `locate` gives exactly the instants that show a reading, or else the jump that skipped it.
-- A skipped or repeated reading gets the instant that the policy names, and the result says so. It's rejected only when the policy says to, and a time is kept as it is only when its reading and that reading's instants haven't changed.
-- Each day ends where the next begins, no instant is in two days, and `Day.containing` finds the one that has a time, up to the end of 9999.
-- Elapsed arithmetic moves the instant by exactly that much. Clock-face arithmetic in days and time aims at the reading that's exactly that far away.
-- A revision keeps the instant if you ask for that. If you ask for the reading, it keeps that or reports it as skipped, unless it fails.
-- Rounding picks the closest round value in the direction that you asked for. `round_clock` then resolves it by the policy.
-- No index or sum can fail. Three assumptions, in parsing a fraction and listing a rule's changes, are checked at run time.
+- A skipped or repeated reading gets the instant that the policy names, and the result says so. A time is kept as it is exactly when its reading and that reading's instants haven't changed. A result's `time` shows `wanted` unless that was skipped.
+- Every call that takes a policy fails with `Rejected` exactly when it has a reading to resolve and the policy rejects that. The failure holds that reading and just what `locate` says of it.
+- Otherwise such a call fails only with `OutOfRange`, exactly when the wanted reading, or the time that the policy names for it, is outside the calendar. A span whose years and months leave the calendar counts as that too.
+- Each day ends where the next begins, no instant is in two days, and `Day.containing` finds the one that has a time. It fails exactly when the last day of 9999 has ended.
+- Elapsed arithmetic moves the instant by exactly that much, and clock-face arithmetic aims at the reading that's exactly that many years, months, days and microseconds away. `elapsed_until` and `clock_until` give the amount that leads to the other time. None of those fails for any reason but the ones above, or a time that's out of range.
+- A revision keeps the instant if you ask for that. If you ask for the reading, it keeps that, reports it as skipped, or fails as above.
+- Rounding picks the closest round value in the direction that you asked for. `round_clock` then resolves it by the policy. The other two fail exactly when the time has no day, or the rounded time is out of range.
+- A reading has the date and the time of day that it was made from.
+- No index or sum can fail, and making a zone always ends without a panic.
+
+## What's checked at run time
+- In `Reading.parse`, that a fraction of a second can't carry a reading past the calendar's end.
+- That a `Resolved` which you build or edit yourself shows its `wanted` reading unless that was skipped.
 
 ## What's only tested
-- Making the list of changes from a table and a yearly rule. Every IANA zone's table, and five real rules, are compared with another implementation.
-- Adding months and years, converting a reading to and from a date, and all text.
-- That clock-face arithmetic and rounding on a `ZonedTime` don't fail when they have an answer.
+- All text: parsing and printing readings and times, their JSON, and the wording of failures. Parsing a reading and printing a time are compared with another implementation.
+- That two times are equal only if their zones are.
+- That the claims mean what people mean. Every IANA zone's table, and five real rules, are compared with another implementation. Resolving, clock-face arithmetic, revising, rounding and days are also compared with a model that tries every hour, in generated zones and at both ends of the calendar.
