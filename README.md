@@ -72,7 +72,7 @@ These hold for every table, rule, time and policy. They rely on the claims of St
 - A zone's offset at any instant is that of the latest change that its table or its yearly rule has made. A table is refused exactly when it breaks one of the limits in NOTES.md, and the error names a fault that it has.
 - Converting between zones never changes the instant, and fails exactly when the reading is out of range.
 - `locate` gives exactly the instants that show a reading, or else the jump that skipped it.
-- A skipped or repeated reading gets the instant that the policy names, and the result says so. A time is kept as it is exactly when its reading and that reading's instants haven't changed. A result's `time` shows `wanted` unless that was skipped.
+- A skipped or repeated reading gets the instant that the policy names, and the result says so. Under a policy, a time is kept as it is exactly when its reading and that reading's instants haven't changed. A result's `time` shows `wanted` unless that was skipped.
 - Every call that takes a policy fails with `Rejected` exactly when it has a reading to resolve and the policy rejects that. The failure holds that reading and just what `locate` says of it.
 - Otherwise such a call fails only with `OutOfRange`, exactly when the wanted reading, or the time that the policy names for it, is outside the calendar. A span whose years and months leave the calendar counts as that too.
 - Each day ends where the next begins, no instant is in two days, and `Day.containing` finds the one that has a time. It fails exactly when the last day of 9999 has ended.
