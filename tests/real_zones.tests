@@ -107,3 +107,13 @@ test "a yearly rule agrees for more than a whole cycle, and in the last years" {
   expect changes.size == 2 * (430 + 9)
   for change in changes { expect_agreement(ours, real, change) }
 }
+
+test "a rule agrees from its first change, in a zone that joins it from another offset" {
+  // Winamac was on Central time until 02:00 on 2007-03-11, and has followed New York since.
+  real = load("America/Indiana/Winamac")
+  rule = YearlyRule { changes: rule_of("America/New_York"), first_year: 2007 }
+  ours = Zone(ZoneTable { ..table_until(real, 2007), rule })
+  changes = changes_in(real, 2006, 2410)
+  expect changes.size == 2 * 404
+  for change in changes { expect_agreement(ours, real, change) }
+}
