@@ -111,7 +111,8 @@ internal fn YearlyRule.in_order(self) -> List<YearlyChange> {
 
 // Lists one whole cycle of the rule's changes, starting with the first that's later than `after`.
 // Since every later cycle is the same, this checks the rule for all the years to come.
-internal fn YearlyRule.cycle(self, after: Moment?) -> List<timeline.Change> fails RuleError {
+internal fn YearlyRule.cycle(self, after: Moment?, last_offset: Duration) -> List<timeline.Change>
+    fails RuleError {
   claim if succeeds { timeline.is_ascending(result) }
   claim if succeeds and after is some(instant) {
     every change in result { change.at > instant.micros() }
@@ -123,9 +124,10 @@ internal fn YearlyRule.cycle(self, after: Moment?) -> List<timeline.Change> fail
   claim if succeeds {
     every instant: Int {
       if result.is_empty() or instant < result[0].at {
-        not @has_begun(after, instant)
+        not @has_begun(after, last_offset, instant)
       } else {
-        @has_begun(after, instant) and @gives(instant, timeline.repeating_offset(result, instant))
+        @has_begun(after, last_offset, instant)
+          and @gives(after, last_offset, instant, timeline.repeating_offset(result, instant))
       }
     }
   }
@@ -173,7 +175,7 @@ internal fn YearlyRule.cycle(self, after: Moment?) -> List<timeline.Change> fail
       }
 
       if listed.size == cycle_years * in_order.size {
-        proof cycle_is_enough(self, after, first, listed)
+        proof cycle_is_enough(self, after, last_offset, first, listed)
         return listed
       }
 

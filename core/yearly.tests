@@ -122,6 +122,41 @@ test "any rule after any table is refused, or leaves the table's past alone" (
   expect end - 1us == end or zone.offset_at(end - 1us) == 0s
 }
 
+type SpacedChanges = List<(Week, Weekday, AnyTime, RuleClock, AnyOffset)> where it.size <= 3
+type Quarter = Int where 1 <= it <= 4
+type EarlyYear = Int where 1 <= it <= 9000
+
+test "each change happens as its clock reaches its time, whatever offset the table ends on" (
+  parts: SpacedChanges,
+  first_year: EarlyYear,
+  first_offset: AnyOffset,
+  table_end: (Quarter, AnyOffset)?,
+) {
+  // The rule's changes are in March, June and September, and the table's is well clear of them.
+  var yearly = List<YearlyChange>(), changes = List<Change>()
+  for index, (n, weekday, at, clock, offset) in parts {
+    yearly.push(YearlyChange { month: 3 * index + 3, day: :nth(n, weekday), at, clock, offset })
+  }
+
+  if table_end is some((quarter, offset)) {
+    at = Date { year: first_year, month: 3 * quarter - 1, day: 1 }.start_of_day()
+    changes.push(Change { at, offset })
+  }
+
+  rule = YearlyRule { changes: yearly.reversed(), first_year }
+  zone = Zone(ZoneTable { name: "", first_offset, changes, rule })
+  var before = changes.last()?.offset else first_offset
+  for year in [0, 1, 400, 401, 800].map(years => first_year + years) {
+    for change in yearly {
+      date = day_by_search(change.day, Date { year, month: change.month, day: 1 })
+      at = date.start_of_day() + change.at - if change.clock is :wall { before } else { 0s }
+      if changes.any(last => at < last.at) { continue }
+      expect zone.offset_at(at - 1us) == before and zone.offset_at(at) == change.offset
+      before = change.offset
+    }
+  }
+}
+
 test "changes that don't happen in the order of their written times are refused" {
   // At +10:00, 02:00 on the wall is nine hours before 01:00 in UTC.
   on_wall = YearlyChange { month: 3, day: :fixed(1), at: 2h, offset: 11h }

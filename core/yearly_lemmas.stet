@@ -131,7 +131,13 @@ spec fn YearlyRule.makes_none_before(self, first: Int, after: Moment?) -> Bool {
 }
 
 // One cycle, from the first change that's made, stands for the whole rule.
-proof fn cycle_is_enough(rule: YearlyRule, after: Moment?, first: Int, listed: [timeline.Change]) {
+proof fn cycle_is_enough(
+  rule: YearlyRule,
+  after: Moment?,
+  last_offset: Duration,
+  first: Int,
+  listed: [timeline.Change],
+) {
   require lists_cycle(rule.in_order(), first, listed)
   require 0 <= first <= Int.max_value(),
     rule.makes(first, after),
@@ -142,9 +148,12 @@ proof fn cycle_is_enough(rule: YearlyRule, after: Moment?, first: Int, listed: [
     cycle_covers(rule.in_order(), first, listed, number)
   }
 
-  claim every instant: Int { rule.has_begun(after, instant) == (instant >= listed[0].at) }
   claim every instant: Int {
-    rule.gives(instant, timeline.repeating_offset(listed, instant))
+    rule.has_begun(after, last_offset, instant) == (instant >= listed[0].at)
+  }
+
+  claim every instant: Int {
+    rule.gives(after, last_offset, instant, timeline.repeating_offset(listed, instant))
   }
 
   in_order = rule.in_order()

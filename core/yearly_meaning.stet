@@ -102,6 +102,7 @@ pub spec fn numbered_offset(in_order: [YearlyChange], number: Int) -> Int {
   in_order[number.floor_mod(in_order.size)].offset.micros()
 }
 
+// When this change happens, if it follows the rule's previous one.
 pub spec fn numbered_instant(in_order: [YearlyChange], number: Int) -> Int {
   opaque
 
@@ -126,19 +127,53 @@ pub spec fn YearlyRule.makes(self, number: Int, after: Moment?) -> Bool {
     and if after is some(end) { numbered_instant(@in_order(), number) > end.micros() }
 }
 
+// When this change happens, if the zone has this offset just before it.
+pub spec fn instant_from(in_order: [YearlyChange], number: Int, offset: Duration) -> Int {
+  opaque
+
+  if in_order.is_empty() { return 0 }
+  change = in_order[number.floor_mod(in_order.size)]
+  face = change.face_of(number.floor_div(in_order.size))
+  match change.clock {
+    :utc => face
+    :wall => face - offset.micros()
+  }
+}
+
+// When this change is made, after a table that ends at `after` with `last_offset`. The first goes
+// by the clock as the table left it, unless that would put it out of order.
+pub spec fn YearlyRule.made_at(self, number: Int, after: Moment?, last_offset: Duration) -> Int {
+  by_table = instant_from(@in_order(), number, last_offset)
+  is_first = not @makes(number - 1, after)
+  is_in_order = by_table < numbered_instant(@in_order(), number + 1)
+    and if after is some(end) { end.micros() < by_table }
+  if is_first and is_in_order { by_table } else { numbered_instant(@in_order(), number) }
+}
+
 // Whether the rule has made a change by this instant.
-pub spec fn YearlyRule.has_begun(self, after: Moment?, instant: Int) -> Bool {
+pub spec fn YearlyRule.has_begun(
+  self,
+  after: Moment?,
+  last_offset: Duration,
+  instant: Int,
+) -> Bool {
   any number: Int {
-    @makes(number, after) and numbered_instant(@in_order(), number) <= instant
+    @makes(number, after) and @made_at(number, after, last_offset) <= instant
   }
 }
 
 // Whether this is the offset of the rule's latest change at this instant.
-pub spec fn YearlyRule.gives(self, instant: Int, offset: Int) -> Bool {
+pub spec fn YearlyRule.gives(
+  self,
+  after: Moment?,
+  last_offset: Duration,
+  instant: Int,
+  offset: Int,
+) -> Bool {
   every number: Int {
-    if numbered_instant(@in_order(), number)
-        <= instant
-        < numbered_instant(@in_order(), number + 1) {
+    if @makes(number, after)
+        and @made_at(number, after, last_offset) <= instant
+        and instant < @made_at(number + 1, after, last_offset) {
       offset == numbered_offset(@in_order(), number)
     }
   }

@@ -74,7 +74,8 @@ pub fn Zone.new(source: ZoneTable) -> Zone fails ZoneError {
   }
 
   cycle = if source.rule is some(rule) {
-    rule.cycle(source.changes.last()?.at) catch reason { fail :bad_rule(reason) }
+    last_offset = source.changes.last()?.offset else source.first_offset
+    rule.cycle(source.changes.last()?.at, last_offset) catch reason { fail :bad_rule(reason) }
   } else {
     []
   }
@@ -95,8 +96,10 @@ pub spec fn ZoneTable.is_well_formed(self) -> Bool {
 
 // Whether this is the offset of the latest change at this instant, by the table or by its rule.
 pub spec fn ZoneTable.gives(self, instant: Moment, offset: Duration) -> Bool {
-  if @rule is some(rule) and rule.has_begun(@changes.last()?.at, instant.micros()) {
-    rule.gives(instant.micros(), offset.micros())
+  end = @changes.last()?.at
+  last_offset = @changes.last()?.offset else @first_offset
+  if @rule is some(rule) and rule.has_begun(end, last_offset, instant.micros()) {
+    rule.gives(end, last_offset, instant.micros(), offset.micros())
   } else {
     offset == (@changes.last_where(change => change.at <= instant)?.offset else @first_offset)
   }
