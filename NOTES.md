@@ -32,7 +32,9 @@
 - A table's changes have to be in order, with no two at one instant. One that isn't is refused, not sorted.
 - A rule applies from its `first_year`, and only after the table's last change. Until its first change
   there, the table's last offset holds.
-- A rule's wall-clock time is read by the offset of the rule's own previous change, even the first time.
+- A yearly change's usual time is read by the offset of the rule's own previous change, and that decides
+  whether it's after the table. The first one that's made goes by the wall clock as the table left it,
+  but keeps its usual time if it then wouldn't be between the table's last change and the rule's next.
 - A rule is refused if it names a day that some years lack, if a time is more than a week from its
   midnight, or if its changes coincide or swap places in any year.
 - A rule's changes are put in order by their dates and times as written, whichever clock those are on,

@@ -26,19 +26,30 @@ pub spec fn is_ascending(changes: [Change]) -> Bool {
   every i in 1..changes.size { changes[i - 1].at < changes[i].at }
 }
 
-// `cycle` has the changes of one cycle, which follows the others. It's empty if nothing repeats.
-pub fn Timeline.new(first_offset: Offset, past: [Change], cycle: [Change] = []) -> Timeline {
-  proved require is_ascending(past + cycle)
+// `future` has a rule's first change, which is made once, and then the changes of one cycle. It's
+// empty if nothing repeats.
+pub fn Timeline.new(first_offset: Offset, past: [Change], future: [Change] = []) -> Timeline {
+  proved require is_ascending(past + future)
   claim every instant: Int {
-    if cycle.is_empty() or instant < cycle[0].at {
+    if future.is_empty() or instant < future[0].at {
       result.offset_of(instant)
         == (past.last_where(change => change.at <= instant)?.offset else first_offset)
     } else {
-      result.offset_of(instant) == repeating_offset(cycle, instant)
+      result.offset_of(instant) == future_offset(future, instant)
     }
   }
 
-  Timeline { first_offset, changes: past + cycle, repeats_from: cycle.first()?.at }
+  Timeline { first_offset, changes: past + future, repeats_from: future.get(1)?.at }
+}
+
+// The offset at an instant, if the first of these changes is made once and the others repeat.
+pub spec fn future_offset(future: [Change], instant: Int) -> Int {
+  first = future.first() else return 0
+  if future.size > 1 and instant >= future[1].at {
+    repeating_offset(future[1..], instant)
+  } else {
+    first.offset
+  }
 }
 
 // The offset at an instant, if these changes are made again every 400 years.

@@ -19,7 +19,7 @@ pub type DayRule =
   | on_or_after(time.Day, Weekday)
 
 // The clock that a yearly change is timed by. `wall` is the zone's own, as the rule's previous
-// change left it.
+// change left it, or for the rule's first change, as the table did.
 pub type RuleClock = wall | utc
 
 // `at` counts from the day's midnight. It may be negative or over 24h, by up to a week as in a
@@ -93,6 +93,12 @@ fn YearlyChange.face_in(self, year: RuleYear) -> Int {
   year.floor_div(cycle_years) * cycle_micros + midnight + @at.micros()
 }
 
+// Returns when the change happens, in a zone that has this offset just before it.
+fn YearlyChange.instant_in(self, year: RuleYear, offset: Duration) -> Instant {
+  at = @face_in(year) - if @clock is :wall { offset.micros() } else { 0 }
+  Instant.of(at) else panic("the change is near its year")
+}
+
 // Returns a day of the month that begins on `first`, which may be past that month's end.
 fn Weekday.on_or_after(self, day: time.Day, first: Date) -> Int {
   claim day <= result < day + 7
@@ -109,10 +115,14 @@ internal fn YearlyRule.in_order(self) -> List<YearlyChange> {
   @changes.sorted_by(change => change.face_in(common_year))
 }
 
-// Lists one whole cycle of the rule's changes, starting with the first that's later than `after`.
-// Since every later cycle is the same, this checks the rule for all the years to come.
-internal fn YearlyRule.cycle(self, after: Moment?, last_offset: Duration) -> List<timeline.Change>
-    fails RuleError {
+// Lists the rule's first change after a table that ends with `last_offset`, and then one whole
+// cycle. Since every later cycle is the same, this checks the rule for all the years to come.
+internal fn YearlyRule.changes_after(
+  self,
+  after: Moment?,
+  last_offset: Duration,
+) -> List<timeline.Change> fails RuleError {
+  proved require last_offset.abs() < 24h
   claim if succeeds { timeline.is_ascending(result) }
   claim if succeeds and after is some(instant) {
     every change in result { change.at > instant.micros() }
@@ -127,7 +137,7 @@ internal fn YearlyRule.cycle(self, after: Moment?, last_offset: Duration) -> Lis
         not @has_begun(after, last_offset, instant)
       } else {
         @has_begun(after, last_offset, instant)
-          and @gives(after, last_offset, instant, timeline.repeating_offset(result, instant))
+          and @gives(after, last_offset, instant, timeline.future_offset(result, instant))
       }
     }
   }
@@ -137,6 +147,7 @@ internal fn YearlyRule.cycle(self, after: Moment?, last_offset: Duration) -> Lis
 
   in_order = @in_order()
   var listed = List<timeline.Change>(), offset = in_order[in_order.size - 1].offset
+  var start: Instant = 0  // When the first listed change happens, by the table's clock.
   first_year = if after is some(instant) {
     max(@first_year, year_before(instant))
   } else {
@@ -155,16 +166,18 @@ internal fn YearlyRule.cycle(self, after: Moment?, last_offset: Duration) -> Lis
   for year in first_year..first_year + cycle_years + 10 {
     invariant @is_listing(after, first, listed, year * in_order.size, offset)
     invariant first <= (first_year + 4) * in_order.size
-      and listed.size <= cycle_years * in_order.size
+      and listed.size <= 1 + cycle_years * in_order.size
+    invariant listed.is_empty() or start == instant_from(in_order, first, last_offset)
 
     for index, change in in_order {
       invariant @is_listing(after, first, listed, year * in_order.size + index, offset)
       invariant first <= (first_year + 4) * in_order.size
-        and listed.size <= cycle_years * in_order.size
+        and listed.size <= 1 + cycle_years * in_order.size
+      invariant listed.is_empty() or start == instant_from(in_order, first, last_offset)
 
       proof stays_near_year(change, year)
       proof numbering(in_order, year, index)
-      at = change.face_in(year) - if change.clock is :wall { offset.micros() } else { 0 }
+      at = change.instant_in(year, offset)
       offset = change.offset
       if listed.last() is some(previous) {
         if at <= previous.at { fail :changes_collide(year) }
@@ -174,15 +187,16 @@ internal fn YearlyRule.cycle(self, after: Moment?, last_offset: Duration) -> Lis
         continue
       }
 
-      if listed.size == cycle_years * in_order.size {
+      if listed.is_empty() { start = change.instant_in(year, last_offset) }
+      if listed.size == 1 + cycle_years * in_order.size {
+        // If the table's clock would put the first change out of order, it keeps its usual time.
+        is_after_table = if after is some(end) { end.micros() < start } else { true }
+        if is_after_table and start < listed[1].at { listed[0].at = start }
         proof cycle_is_enough(self, after, last_offset, first, listed)
         return listed
       }
 
-      listed.push(timeline.Change {
-        at: Instant.of(at) else panic("the change is near its year"),
-        offset: offset.micros(),
-      })
+      listed.push(timeline.Change { at, offset: offset.micros() })
     }
   }
 

@@ -157,6 +157,41 @@ test "each change happens as its clock reaches its time, whatever offset the tab
   }
 }
 
+fn american_after(utc_text: Str, offset: Duration) -> Zone {
+  changes: List<Change> = [Change { at: utc(utc_text), offset }]
+  Zone(ZoneTable { name: "", first_offset: -5h, changes, rule: american_rule() })
+}
+
+test "a table's last change replaces the rule's at that instant, though it turns the clock back" {
+  zone = american_after("2026-11-01T06:00", -6h)
+  spring = utc("2027-03-14T08:00")
+  expect zone.offset_at(spring - 1us) == -6h and zone.offset_at(spring) == -4h
+}
+
+test "a first change keeps its usual time, if the table's last puts the clock at or past it" {
+  // The table sets the clock to 02:00 or 03:30.
+  offset = each(-270m, -3h)
+  zone = american_after("2027-03-14T06:30", offset)
+  usual = utc("2027-03-14T07:00")
+  expect zone.offset_at(usual - 1us) == offset and zone.offset_at(usual) == -4h
+}
+
+test "a first change keeps its usual time, if the table's clock wouldn't reach it before the next" {
+  rule = YearlyRule {
+    first_year: 2027,
+    changes: [
+      YearlyChange { month: 3, day: :fixed(1), at: 2h, offset: 1h },
+      YearlyChange { month: 3, day: :fixed(1), at: 6h, offset: 0s },
+    ],
+  }
+
+  first_offset = each(-3h, -10h)
+  zone = Zone(ZoneTable { name: "", first_offset, rule })
+  usual = utc("2027-03-01T02:00")
+  expect zone.offset_at(usual - 1us) == first_offset and zone.offset_at(usual) == 1h
+  expect zone.offset_at(usual + 3h) == 0s
+}
+
 test "changes that don't happen in the order of their written times are refused" {
   // At +10:00, 02:00 on the wall is nine hours before 01:00 in UTC.
   on_wall = YearlyChange { month: 3, day: :fixed(1), at: 2h, offset: 11h }

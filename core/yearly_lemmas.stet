@@ -31,6 +31,10 @@ proof fn numbering(in_order: [YearlyChange], year: Int, index: Int) {
   claim numbered_instant(in_order, number)
     == change.face_of(year)
       - if change.clock is :wall { numbered_offset(in_order, number - 1) } else { 0 }
+  claim every offset: Duration {
+    instant_from(in_order, number, offset)
+      == change.face_of(year) - if change.clock is :wall { offset.micros() } else { 0 }
+  }
 }
 
 proof fn offset_repeats(in_order: [YearlyChange], number: Int, cycles: Int) {
@@ -130,40 +134,22 @@ spec fn YearlyRule.makes_none_before(self, first: Int, after: Moment?) -> Bool {
   }
 }
 
-// One cycle, from the first change that's made, stands for the whole rule.
-proof fn cycle_is_enough(
-  rule: YearlyRule,
-  after: Moment?,
-  last_offset: Duration,
-  first: Int,
-  listed: [timeline.Change],
-) {
-  require lists_cycle(rule.in_order(), first, listed)
-  require 0 <= first <= Int.max_value(),
-    rule.makes(first, after),
-    rule.makes_none_before(first, after)
+// One cycle stands for all the changes from its first on.
+proof fn cycle_repeats(in_order: [YearlyChange], first: Int, listed: [timeline.Change]) {
+  require lists_cycle(in_order, first, listed)
 
-  claim every number: Int { precedes_next(rule.in_order(), number) } by {
+  claim every number: Int { precedes_next(in_order, number) } by {
     // A change and the next are as far apart as their copies in the list, which is in order.
-    cycle_covers(rule.in_order(), first, listed, number)
+    cycle_covers(in_order, first, listed, number)
   }
 
-  claim every instant: Int {
-    rule.has_begun(after, last_offset, instant) == (instant >= listed[0].at)
-  }
-
-  claim every instant: Int {
-    rule.gives(after, last_offset, instant, timeline.repeating_offset(listed, instant))
-  }
-
-  in_order = rule.in_order()
-  prove every number: Int {
+  claim every number: Int {
     if number >= first { numbered_instant(in_order, number) >= listed[0].at }
   } by {
     cycle_covers(in_order, first, listed, number)
   }
 
-  prove every number: Int {
+  claim every number: Int {
     every instant: Int {
       if numbered_instant(in_order, number) <= instant < numbered_instant(in_order, number + 1) {
         timeline.repeating_offset(listed, instant) == numbered_offset(in_order, number)
@@ -171,6 +157,39 @@ proof fn cycle_is_enough(
     }
   } by {
     cycle_gives(in_order, first, listed, number, instant)
+  }
+}
+
+// The first change that's made, and one cycle after it, stand for the whole rule.
+proof fn cycle_is_enough(
+  rule: YearlyRule,
+  after: Moment?,
+  last_offset: Duration,
+  first: Int,
+  listed: [timeline.Change],
+) {
+  require listed.size > 1, lists_cycle(rule.in_order(), first + 1, listed[1..])
+  require 0 <= first <= Int.max_value(),
+    rule.makes(first, after),
+    rule.makes_none_before(first, after)
+  require listed[0].at == rule.made_at(first, after, last_offset),
+    listed[0].offset == numbered_offset(rule.in_order(), first)
+
+  claim every number: Int { precedes_next(rule.in_order(), number) }
+  claim every instant: Int {
+    rule.has_begun(after, last_offset, instant) == (instant >= listed[0].at)
+  }
+
+  claim every instant: Int {
+    rule.gives(after, last_offset, instant, timeline.future_offset(listed, instant))
+  }
+
+  cycle_repeats(rule.in_order(), first + 1, listed[1..])
+  prove precedes_next(rule.in_order(), first)
+  prove every number: Int {
+    if number > first {
+      rule.made_at(number, after, last_offset) == numbered_instant(rule.in_order(), number)
+    }
   }
 }
 

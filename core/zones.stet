@@ -73,16 +73,18 @@ pub fn Zone.new(source: ZoneTable) -> Zone fails ZoneError {
     changes.push(timeline.Change { at: change.at.micros(), offset: checked_offset(change.offset) })
   }
 
-  cycle = if source.rule is some(rule) {
+  future = if source.rule is some(rule) {
     last_offset = source.changes.last()?.offset else source.first_offset
-    rule.cycle(source.changes.last()?.at, last_offset) catch reason { fail :bad_rule(reason) }
+    rule.changes_after(source.changes.last()?.at, last_offset) catch reason {
+      fail :bad_rule(reason)
+    }
   } else {
     []
   }
 
   Zone {
     shared_name: Frozen.of(source.name),
-    timeline: Frozen.of(Timeline.new(first_offset, changes, cycle)),
+    timeline: Frozen.of(Timeline.new(first_offset, changes, future)),
   }
 }
 
