@@ -1,4 +1,7 @@
-import wallclock { Gap, OutOfRange, Reading, Rejected, RuleError, ZoneError }
+import wallclock {
+  Gap, OutOfRange, Reading, Rejected, RuleError, YearlyChange, YearlyRule, Zone, ZoneError,
+  ZoneTable,
+}
 
 test "a table's faults are explained" {
   expect "{ZoneError.offset_too_large(24h)}" == "the offset 86400s is 24 hours or more from UTC"
@@ -11,6 +14,19 @@ test "a table's faults are explained" {
   expect "{RuleError.offset_too_large(-24h)}" == "the offset -86400s is 24 hours or more from UTC"
   expect "{RuleError.changes_collide(2026)}"
     == "its changes coincide or swap places in the year 2026"
+}
+
+test "a rule that's refused for its written order is told so" {
+  // Every year, the change on the wall clock is nine hours before the one in UTC.
+  changes: List<YearlyChange> = [
+    YearlyChange { month: 3, day: :fixed(1), at: 2h, offset: 11h },
+    YearlyChange { month: 3, day: :fixed(1), at: 1h, clock: :utc, offset: 10h },
+  ]
+
+  rule = YearlyRule { changes, first_year: 2027 }
+  expect Zone(ZoneTable { name: "", first_offset: 10h, rule }) fails :bad_rule(reason)
+    and "{reason}"
+      == "in the year 2027, its changes coincide, swap places or don't happen in the order of their written times"
 }
 
 test "a refused time is explained" {
