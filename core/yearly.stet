@@ -41,7 +41,8 @@ pub type RuleError =
   | no_such_day(time.Month, time.Day)
   | time_too_far(Duration)
   | offset_too_large(Duration)
-  // In this year two changes coincide, or aren't in the order that they have in other years.
+  // In this year two changes coincide, or aren't in the order that they have in other years, or in
+  // that of their written dates and times.
   | changes_collide(Int)
 
 pub RuleError is Shown {
@@ -51,7 +52,8 @@ pub RuleError is Shown {
         "{time.month_names[month - 1]} doesn't have a day {day} every year"
       :time_too_far(at) => "the time {at} is more than a week from its day's midnight"
       :offset_too_large(offset) => "the offset {offset} is 24 hours or more from UTC"
-      :changes_collide(year) => "its changes coincide or swap places in the year {year}"
+      :changes_collide(year) => "in the year {year}, its changes coincide, swap places "
+        + "or don't happen in the order of their written times"
     }
   }
 }

@@ -13,7 +13,8 @@ test "a table's faults are explained" {
     == "the time 720000s is more than a week from its day's midnight"
   expect "{RuleError.offset_too_large(-24h)}" == "the offset -86400s is 24 hours or more from UTC"
   expect "{RuleError.changes_collide(2026)}"
-    == "its changes coincide or swap places in the year 2026"
+    == "in the year 2026, its changes coincide, swap places "
+      + "or don't happen in the order of their written times"
 }
 
 test "a rule that's refused for its written order is told so" {
@@ -26,7 +27,8 @@ test "a rule that's refused for its written order is told so" {
   rule = YearlyRule { changes, first_year: 2027 }
   expect Zone(ZoneTable { name: "", first_offset: 10h, rule }) fails :bad_rule(reason)
     and "{reason}"
-      == "in the year 2027, its changes coincide, swap places or don't happen in the order of their written times"
+      == "in the year 2027, its changes coincide, swap places "
+        + "or don't happen in the order of their written times"
 }
 
 test "a refused time is explained" {
