@@ -32,8 +32,8 @@ pub data YearlyChange {
   offset: Duration,
 }
 
-// The changes may be listed in any order. They apply from `first_year` on, but only after the last
-// change in the zone's table.
+// The changes may be listed in any order, except for two with the same written date and time. They
+// apply from `first_year` on, but only after the last change in the zone's table.
 pub data YearlyRule { changes: List<YearlyChange>, first_year: time.Year = 0 }
 
 pub type RuleError =
@@ -113,6 +113,9 @@ fn Weekday.on_or_after(self, day: time.Day, first: Date) -> Int {
 internal fn YearlyRule.in_order(self) -> List<YearlyChange> {
   claim is_permutation(result, @changes)
   claim every i in 1..result.size { result[i - 1].face_of(2001) <= result[i].face_of(2001) }
+
+  // Two that tie stay as they're listed.
+  claim keeps_ties(result, @changes, (a, b) => a.face_of(2001) < b.face_of(2001))
 
   @changes.sorted_by(change => change.face_in(common_year))
 }

@@ -202,3 +202,10 @@ test "changes that don't happen in the order of their written times are refused"
   passed = YearlyChange { month: 1, day: :fixed(2), at: 0s, offset: 0s }
   expect zone_with([passed, spilling]) fails :bad_rule(:changes_collide(_))
 }
+
+test "changes with the same written time have to happen as they're listed" {
+  on_wall = YearlyChange { month: 3, day: :fixed(1), at: 2h, offset: 11h }
+  in_utc = YearlyChange { ..on_wall, clock: :utc, offset: 10h }
+  expect zone_with([on_wall, in_utc]).offset_at(utc("2027-03-01T00:00")) == 11h
+  expect zone_with([in_utc, on_wall]) fails :bad_rule(:changes_collide(_))
+}
