@@ -17,6 +17,7 @@ pub fn Day.on(zone: Zone, date: Date) -> Day {
   claim result.date == date and result.start <= result.end
   claim is_first_reaching(zone, date.day_number(), result.start.micros())
   claim is_first_reaching(zone, date.day_number() + 1, result.end.micros())
+  claim never panics
 
   midnight = date.day_number() * micros_per_day
   Day {
@@ -43,6 +44,7 @@ pub fn Day.containing(time: ZonedTime) -> Day fails OutOfRange {
 
   claim fails == (Day.on(time.zone, last_date).end <= time.instant)
 
+  claim never panics
   claim terminates
 
   var date = time.reading.date()

@@ -18,6 +18,8 @@ pub fn ZonedTime.plus_clock(self, span: Span, policy: Policy) -> Resolved
     fails OutOfRange
   }
 
+  claim never panics
+
   @move_to(@zone, @reading.plus(span), policy)
 }
 
@@ -35,6 +37,8 @@ pub fn ZonedTime.minus_clock(self, span: Span, policy: Policy) -> Resolved
     fails OutOfRange
   }
 
+  claim never panics
+
   @move_to(@zone, @reading.minus(span), policy)
 }
 
@@ -44,6 +48,7 @@ pub fn ZonedTime.clock_until(self, other: ZonedTime) -> Span fails OutOfRange {
   claim succeeds == is_in_range(@zone, other.instant.micros())
   claim if succeeds { @zone.shows(@reading.plus(result), other.instant) }
   claim if succeeds { result.is_days_and_time() }
+  claim never panics
 
   @reading.until(other.in_zone(@zone).reading)
 }
@@ -87,6 +92,8 @@ pub fn ZonedTime.revise(self, revised: Zone, keep: Keep) -> Resolved fails Rejec
   claim if succeeds and keep is :reading(_) {
     result.time.reading == @reading or result.how is :skipped(_)
   }
+
+  claim never panics
 
   match keep {
     :instant => @kept_in(revised)

@@ -54,6 +54,7 @@ pub fn ZonedTime.resolve(zone: Zone, reading: Reading, policy: Policy) -> Resolv
   claim (fails Rejected) == policy.rejects(zone, reading)
   claim if fails Rejected(rejected) { rejected.describes(zone, reading) }
   claim (fails OutOfRange) == policy.leaves_calendar(zone, reading)
+  claim never panics
 
   // No zone or policy puts a reading out of range, except in the calendar's first and last two
   // days.

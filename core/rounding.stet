@@ -37,6 +37,8 @@ pub fn ZonedTime.round_clock(self, step: Step, direction: Direction, policy: Pol
     fails OutOfRange
   }
 
+  claim never panics
+
   into_day = @reading.micros.floor_mod(micros_per_day) * 1us
   shift = round_within(into_day, 24h, step, direction) - into_day
   @move_to(@zone, @reading.plus(Span { time: shift }), policy)
@@ -51,6 +53,7 @@ pub fn ZonedTime.round_elapsed(self, step: Step, direction: Direction) -> ZonedT
   claim if succeeds and direction is :up { result.instant >= @instant }
   claim if succeeds { (result.instant - @instant).abs() < step }
   claim if fails { is_near_an_end(@reading, days: 5) }
+  claim never panics
 
   day = Day.containing(self)
   ZonedTime.at(@zone, day.start + round_within(@instant - day.start, day.length(), step, direction))
@@ -67,6 +70,8 @@ pub fn ZonedTime.round_to_day(self, direction: Direction) -> ZonedTime fails Out
   claim if succeeds and Day.containing(self) returns day {
     result.instant == day.start or result.instant == day.end
   }
+
+  claim never panics
 
   @round_elapsed(Day.containing(self).length(), direction)
 }

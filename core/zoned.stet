@@ -27,6 +27,7 @@ pub spec fn is_in_range(zone: Zone, instant: Int) -> Bool {
 pub fn ZonedTime.at(zone: Zone, instant: Moment) -> ZonedTime fails OutOfRange {
   claim succeeds == is_in_range(zone, instant.micros())
   claim if succeeds { result.instant == instant and identical(result.zone, zone) }
+  claim never panics
 
   reading = Reading.from_micros(instant.micros() + zone.offset_at(instant).micros())
   ZonedTime { zone, instant, reading }
@@ -34,6 +35,7 @@ pub fn ZonedTime.at(zone: Zone, instant: Moment) -> ZonedTime fails OutOfRange {
 
 pub fn ZonedTime.offset(self) -> Duration {
   claim result == @zone.offset_at(@instant)
+  claim never panics
 
   (@reading.micros - @instant.micros()) * 1us
 }
@@ -42,6 +44,7 @@ pub fn ZonedTime.offset(self) -> Duration {
 pub fn ZonedTime.in_zone(self, zone: Zone) -> ZonedTime fails OutOfRange {
   claim succeeds == is_in_range(zone, @instant.micros())
   claim if succeeds { result.instant == @instant and identical(result.zone, zone) }
+  claim never panics
 
   ZonedTime.at(zone, @instant)
 }
@@ -53,6 +56,8 @@ pub fn ZonedTime.plus_elapsed(self, elapsed: Duration) -> ZonedTime fails OutOfR
     @elapsed_until(result) == elapsed and identical(result.zone, @zone)
   }
 
+  claim never panics
+
   // A Moment's sum is clamped, but so far outside the calendar that it's still refused.
   ZonedTime.at(@zone, @instant + elapsed)
 }
@@ -63,12 +68,15 @@ pub fn ZonedTime.minus_elapsed(self, elapsed: Duration) -> ZonedTime fails OutOf
     result.elapsed_until(self) == elapsed and identical(result.zone, @zone)
   }
 
+  claim never panics
+
   @plus_elapsed(-elapsed)
 }
 
 // The result is negative if `other` is earlier. The zones needn't be the same.
 pub fn ZonedTime.elapsed_until(self, other: ZonedTime) -> Duration {
   claim result.micros() == other.instant.micros() - @instant.micros()
+  claim never panics
 
   other.instant - @instant
 }

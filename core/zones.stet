@@ -121,6 +121,7 @@ pub fn Zone.name(self) -> Str { @shared_name }
 
 pub fn Zone.offset_at(self, instant: Moment) -> Duration {
   claim result.micros() == @timeline.offset_of(instant.micros())
+  claim never panics
 
   @timeline.offset_at(instant.micros()) * 1us
 }
@@ -153,6 +154,8 @@ pub fn Zone.locate(self, reading: Reading) -> Occurrence {
   claim if result is :skipped(gap) {
     (every instant: Moment { not @shows(reading, instant) }) and @jumps_over(reading, gap)
   }
+
+  claim never panics
 
   instants = @timeline.instants_showing(reading.micros)
   match instants {
