@@ -11,6 +11,12 @@
   `kept`. Otherwise a revision for 2030 could move a time in 2027 by an hour.
 - **Is a span out of range if only its months are?** Here it is, so a month less 31 days from
   9999-12-15 is refused, though it would end where it began.
+- **Should a rule's changes have to happen in the order that they're written?** Here they do, so at
+  +10:00, 02:00 on the wall and 01:00 in UTC on one day are refused. We could search for an order that
+  works, but a wall time depends on the change before it, so there may be several.
+- **Should two of a rule's changes be allowed to coincide?** Here they aren't. POSIX TZ strings write
+  all-year summer time that way (`EST5EDT,0/0,J365/25`), so give such a zone no rule. We could instead
+  let the later one win.
 
 ## Rules that must always hold
 1. Converting my time to another zone never changes the instant.

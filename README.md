@@ -63,7 +63,9 @@ A call that takes a policy returns a `Resolved`, with the `time`, the `wanted` r
 | `:with_offset(offset)` | | The one with that offset, or else as `:reject` |
 | `:reject` | Fails with `Rejected` | Fails with `Rejected` |
 
-To round without leaving your half of a repeated hour, choose `:with_offset(time.offset())`.
+When `round_clock` lands on a repeated reading, `:with_offset(time.offset())` keeps it in your half of the hour. But if 02:00 goes back to 01:00, the first 01:55 still rounds up to 02:00, which is 65 minutes away. `round_elapsed` always moves by less than a step.
+
+`revise` keeps the reading that a time shows. If a policy moved your 02:30 to 03:30, and a revision should bring it back, resolve its `wanted` in the new zone.
 
 A yearly change's day is `:fixed(21)`, `:nth(2, :sunday)`, `:last(:sunday)` or `:on_or_after(23, :friday)`. Its time is on the wall clock before the change, unless it says `clock: :utc`. Make each zone once and keep it, since that works out 400 years of its rule. Copies are cheap.
 
@@ -76,17 +78,18 @@ These hold for every table, rule, time and policy. They rely on the claims of St
 - Every call that takes a policy fails with `Rejected` exactly when it has a reading to resolve and the policy rejects that. The failure holds that reading and just what `locate` says of it.
 - Otherwise such a call fails only with `OutOfRange`, exactly when the wanted reading, or the time that the policy names for it, is outside the calendar. A span whose years and months leave the calendar counts as that too.
 - Each day ends where the next begins, no instant is in two days, and `Day.containing` finds the one that has a time. It fails exactly when the last day of 9999 has ended.
-- Elapsed arithmetic moves the instant by exactly that much, and clock-face arithmetic aims at the reading that's exactly that many years, months, days and microseconds away. `elapsed_until` and `clock_until` give the amount that leads to the other time. None of those fails for any reason but the ones above, or a time that's out of range.
+- Elapsed arithmetic moves the instant by exactly that much, and clock-face arithmetic aims at the reading that's exactly that many years, months, days and microseconds away. `elapsed_until` gives the amount that leads to the other time's instant. `clock_until` gives the amount that leads to its reading on the first time's clock, which doesn't say which half of a repeated hour it's in. None of those fails for any reason but the ones above, or a time that's out of range.
 - A revision keeps the instant if you ask for that. If you ask for the reading, it keeps that, reports it as skipped, or fails as above.
 - Rounding picks the closest round value in the direction that you asked for. `round_clock` then resolves it by the policy. The other two fail exactly when the time has no day, or the rounded time is out of range.
 - A reading has the date and the time of day that it was made from.
-- No index or sum can fail, and making a zone always ends without a panic.
+- No index or sum can fail, and making a zone always ends. Making a zone, locating, resolving, converting, arithmetic on times, rounding, revising and finding a day never panic.
 
 ## What's checked at run time
 - In `Reading.parse`, that a fraction of a second can't carry a reading past the calendar's end.
+- That a rounding step is positive, and that a month, week, day, year or `micros` which you give is in its range. Your call panics if it isn't, so test outside input first, as with `Step.of(step)`.
 - That a `Resolved` which you build or edit yourself shows its `wanted` reading unless that was skipped.
 
 ## What's only tested
-- All text: parsing and printing readings and times, their JSON, and the wording of failures. Parsing a reading and printing a time are compared with another implementation.
+- All text: parsing and printing readings, their JSON, printing times, and the wording of failures. Parsing a reading and printing a time are compared with another implementation.
 - That two times are equal only if their zones are.
 - That the claims mean what people mean. Every IANA zone's table, and five real rules, are compared with another implementation. Resolving, clock-face arithmetic, revising, rounding and days are also compared with a model that tries every hour, in generated zones and at both ends of the calendar.

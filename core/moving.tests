@@ -56,6 +56,13 @@ test "the clock can show less at a later time" {
     == Span { time: -30m }
 }
 
+test "no clock-face time separates the halves of a repeated hour, or leads from one to the other" {
+  (first, second) = (in_new_york("2027-11-07T05:30"), in_new_york("2027-11-07T06:30"))
+  expect first.clock_until(second) == Span {}
+  policy = Policy { ..no_guessing, repeated: :with_offset(second.offset()) }
+  expect first.plus_clock(Span {}, policy).time == first
+}
+
 expect in_new_york("2027-01-01T00:00")
   .plus_clock(Span { years: 8000 }, no_guessing) fails OutOfRange {}
 
@@ -108,6 +115,15 @@ test "a revision of other years doesn't move a time in a repeated hour" {
   start = in_new_york("2027-11-07T06:30")
   end = start.revise(revised, :reading(Policy { ..no_guessing, repeated: :earlier }))
   expect end.time.text() == "2027-11-07T01:30-05:00[Revised]" and end.how == :kept
+}
+
+test "a revision keeps the reading that a time shows, and not the one that it was moved from" {
+  policy = Policy { ..no_guessing, skipped: :later }
+  booked = ZonedTime.resolve(new_york(), face("2027-03-14T02:30"), policy)
+  winter_forever = Zone(ZoneTable { name: "Revised", first_offset: -5h })
+  expect booked.time.revise(winter_forever, :reading(policy)).time.reading
+    == face("2027-03-14T03:30")
+  expect ZonedTime.resolve(winter_forever, booked.wanted, policy).time.reading == booked.wanted
 }
 
 test "a revision can't keep an instant that it moves out of the calendar" {

@@ -10,8 +10,8 @@ pub type Step = Duration where it > 0s
 // With `nearest`, a tie goes up.
 pub type Direction = down | up | nearest
 
-// Rounds the reading to a multiple of `step` after midnight, and resolves that. To stay in the same
-// half of a repeated hour, choose `:with_offset(time.offset())`.
+// Rounds the reading to a multiple of `step` after midnight, and resolves that. If that's repeated,
+// `:with_offset(time.offset())` picks the one in this time's half of the hour.
 pub fn ZonedTime.round_clock(self, step: Step, direction: Direction, policy: Policy) -> Resolved
     fails Rejected | OutOfRange {
   spec midnight = @reading.micros.floor_div(micros_per_day) * micros_per_day

@@ -43,6 +43,15 @@ test "rounding can stay in its half of a repeated hour, and a round time doesn't
   expect end.time.round_clock(15m, :up, refuse_both).time == end.time
 }
 
+test "rounding up to the end of a repeated hour passes its second half, unless it's by elapsed time" {
+  start = ZonedTime.at(new_york(), utc("2027-11-07T05:55"))
+  policy = Policy { ..refuse_both, repeated: :with_offset(start.offset()) }
+  end = start.round_clock(15m, :nearest, policy)
+  expect end.time.text() == "2027-11-07T02:00-05:00[New_York]" and end.how == :unique
+  expect start.elapsed_until(end.time) == 65m
+  expect start.elapsed_until(start.round_elapsed(15m, :nearest)) == 5m
+}
+
 test "elapsed rounding counts the hours that really passed" {
   start = ZonedTime.at(new_york(), utc("2027-03-14T13:00"))
   expect start.round_elapsed(6h, :down).reading == face("2027-03-14T07:00")
@@ -75,3 +84,5 @@ test "rounding down stays in the calendar, in its first day and its last" {
   expect late.round_elapsed(1h, :down).reading == face("{date}T23:00")
   expect late.round_to_day(:down).reading == face("{date}T00:00")
 }
+
+expect Step.of(0s) is none and Step.of(1us) == 1us
