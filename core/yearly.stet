@@ -159,6 +159,9 @@ internal fn YearlyRule.changes_after(
     Int(@first_year)
   }
 
+  // The table ends within three years of the first that's tried.
+  prove if after is some(end) { end.micros() < (first_year + 3 - 1970) * mean_year }
+
   spec var first = first_year * in_order.size
   proof numbering(in_order, first_year - 1, in_order.size - 1)
   prove every number: Int {
@@ -205,6 +208,9 @@ internal fn YearlyRule.changes_after(
     }
   }
 
+  // At least 406 years' changes would have been listed by now, which is more than the loop allows.
+  prove first + listed.size == (first_year + cycle_years + 10) * in_order.size
+  prove listed.size >= (cycle_years + 6) * in_order.size
   panic("a whole cycle has been listed")
 }
 
