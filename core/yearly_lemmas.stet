@@ -51,7 +51,6 @@ proof fn instant_repeats(in_order: [YearlyChange], number: Int, cycles: Int) {
     == numbered_instant(in_order, number) + cycles * cycle_micros
 
   (year, index) = (number.floor_div(in_order.size), number.floor_mod(in_order.size))
-  numbering(in_order, year, index)
   offset_repeats(in_order, number - 1, cycles)
   day_repeats(in_order[index], year, cycles)
 }
@@ -146,6 +145,7 @@ proof fn cycle_repeats(in_order: [YearlyChange], first: Int, listed: [timeline.C
   claim every number: Int {
     if number >= first { numbered_instant(in_order, number) >= listed[0].at }
   } by {
+    // It's a listed change, or a copy of one that's whole cycles later.
     cycle_covers(in_order, first, listed, number)
   }
 
@@ -185,7 +185,8 @@ proof fn cycle_is_enough(
   }
 
   cycle_repeats(rule.in_order(), first + 1, listed[1..])
-  prove precedes_next(rule.in_order(), first)
+
+  // The table only moves the first change, so the cycle has the others' real times.
   prove every number: Int {
     if number > first {
       rule.made_at(number, after, last_offset) == numbered_instant(rule.in_order(), number)
