@@ -1,22 +1,7 @@
 # Notes
 
 ## Open questions
-- **Which day owns a time that's repeated across midnight?** Newfoundland used to go back from 00:01
-  to 23:01. A day can't both be one stretch of time and hold just the times that show its date. Here
-  a day begins when the clock first reaches its date, so the second 23:30 belongs to the new day.
-- **Is the start of a day a reading that needs a policy?** Here it isn't, since some policies would
-  make days overlap or leave a gap. Asking for the reading 00:00 does need one.
-- **Does the policy apply when there's nothing to change?** Here it doesn't. Adding nothing, rounding
-  a round time, or a revision that doesn't touch a reading keeps the instant, and the result says
-  `kept`. Otherwise a revision for 2030 could move a time in 2027 by an hour.
-- **Is a span out of range if only its months are?** Here it is, so a month less 31 days from
-  9999-12-15 is refused, though it would end where it began.
-- **Should a rule's changes have to happen in the order that they're written?** Here they do, so at
-  +10:00, 02:00 on the wall and 01:00 in UTC on one day are refused. We could search for an order that
-  works, but a wall time depends on the change before it, so there may be several.
-- **Should two of a rule's changes be allowed to coincide?** Here they aren't. POSIX TZ strings write
-  all-year summer time that way (`EST5EDT,0/0,J365/25`), so give such a zone no rule. We could instead
-  let the later one win.
+None.
 
 ## Rules that must always hold
 1. Converting my time to another zone never changes the instant.
@@ -32,6 +17,10 @@
    told when it happens, or which jump skipped it.
 9. A result's time shows its wanted reading, unless the result says that the reading was skipped.
 10. A zone has the offsets that my table and its rule give, in every year.
+11. However I cut time into consecutive windows, I get every entry of a schedule that's due in them
+    exactly once and in order, and nothing else. Stepping by next or previous finds the same entries.
+12. A schedule never drifts: an entry's number and wanted reading don't depend on the zone, the policy
+    or what happened to any other entry.
 
 ## Other rules
 - An offset is less than 24 hours from UTC. There are no leap seconds.
@@ -42,19 +31,37 @@
   whether it's after the table. The first one that's made goes by the wall clock as the table left it,
   but keeps its usual time if it then wouldn't be between the table's last change and the rule's next.
 - A rule is refused if it names a day that some years lack, if a time is more than a week from its
-  midnight, or if its changes coincide or swap places in any year.
+  midnight, or if its changes coincide or swap places in any year. POSIX TZ strings write all-year
+  summer time as two changes that coincide (`EST5EDT,0/0,J365/25`), so give such a zone no rule.
 - A rule's changes are put in order by their dates and times as written, whichever clock those are on,
   and two that tie stay as listed. If they don't happen in that order, or one spills past the next
   year's first, that counts as swapping places.
+- A call with nothing to change keeps its instant under any policy, and the result says `kept`. That
+  covers adding nothing, rounding a round time, and a revision that doesn't touch the reading.
 - A span adds its years and months first, and then its days and time. Subtracting goes in the same
   order. A day that the new month lacks becomes its last day. If the years and months leave the
   calendar, the span is refused, even if its days would come back.
 - `clock_until` answers in days and time, on the first time's clock, and never in months.
 - Rounding counts steps afresh from the start of each day, and the day's end is always round, so a
   step longer than the day rounds to its start or end. A tie goes up. A step has to be positive.
+- A day begins when the clock first reaches its date, and that takes no policy. So a time that's
+  repeated across midnight belongs to the new day.
 - A date that a zone skips is a day with no length.
 - If a clock reaches the year 10000 and is turned back, the times after that have no day. Finding
   their day, or rounding them by elapsed time or to a day, is refused as out of range.
 - After a revision that keeps the instant, `wanted` is the reading that the revised zone shows.
 - A revised zone needn't have the old one's name.
 - Two times are equal only if their zones are too. To see if they're simultaneous, compare instants.
+- A schedule's weeks begin on Monday. Its weeks and months are counted from the first date's, even if
+  that one has no date left. Dates before the first date use up no numbers.
+- A monthly day that a month lacks becomes that month's last.
+- A schedule ends by a count or by a last date, not both, and always with the last date of 9999. A count
+  can end it partway through a date. One that ends before its first entry is accepted, and has none.
+- First, last and cancelled dates go by the wanted reading. A cancelled date's entries aren't given, but
+  use up their numbers and their share of the count.
+- A schedule with several faults is refused for one of them.
+- An entry that can't be resolved is still given, with its failure. It's due at the jump that skipped
+  its reading, or the first instant that shows it. That includes a skipped reading which the policy
+  would move out of the calendar.
+- Entries come in order of due instant, and then of number. I can ask about any instant, even one outside
+  the calendar, and a distant week is about as quick as the first.
