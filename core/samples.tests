@@ -1,8 +1,11 @@
 // Zones and shorthands that the tests share.
 
+import time { Date }
 import ./reading { Reading }
 import ./yearly { YearlyChange, YearlyRule }
 import ./zones { Change, Zone, ZoneTable }
+
+pub fn date(text: Str) -> Date { Date.parse(text) else panic("not a date: {text}") }
 
 pub fn face(text: Str) -> Reading { Reading.parse(text) else panic("not a reading: {text}") }
 

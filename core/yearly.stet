@@ -102,7 +102,7 @@ fn YearlyChange.instant_in(self, year: RuleYear, offset: Duration) -> Instant {
 }
 
 // Returns a day of the month that begins on `first`, which may be past that month's end.
-fn Weekday.on_or_after(self, day: time.Day, first: Date) -> Int {
+internal fn Weekday.on_or_after(self, day: time.Day, first: Date) -> Int {
   claim day <= result < day + 7
   claim @is_on(first.day_number() + result - 1)
 

@@ -1,0 +1,106 @@
+// Patterns, such as "every two weeks on Monday and Friday", and the dates that they stand for.
+
+import time { Date }
+import ./yearly { Weekday }
+
+// Each begins with its N, as in "every N days". Weeks begin on Monday.
+pub type Pattern = days(Int) | weeks(Int, List<Weekday>) | months(Int, MonthDay)
+
+// These hold plain Ints, unlike a DayRule, so that a bad one is refused and doesn't panic.
+pub type MonthDay =
+  // From 1 to 31. A month that lacks this day uses its last.
+  | fixed(Int)
+  // From 1 to 4. For a fifth, use `last`.
+  | nth(Int, Weekday)
+  | last(Weekday)
+
+pub type PatternError = interval_too_small(Int) | no_weekdays | no_such_day(Int) | no_such_week(Int)
+
+pub PatternError is Shown {
+  fn text(self) -> Text {
+    match self {
+      :interval_too_small(interval) => "the interval {interval} is less than 1"
+      :no_weekdays => "it has no weekdays"
+      :no_such_day(day) => "the day {day} isn't from 1 to 31"
+      :no_such_week(week) => "the week {week} isn't from 1 to 4"
+    }
+  }
+}
+
+fn Pattern.interval(self) -> Int {
+  match self {
+    :days(interval) | :weeks(interval, _) | :months(interval, _) => interval
+  }
+}
+
+fn Pattern.fault(self) -> PatternError? {
+  if @interval() < 1 { return :interval_too_small(@interval()) }
+  match self {
+    :weeks(_, weekdays) if weekdays.is_empty() => :no_weekdays
+    :months(_, :fixed(day)) if not (1 <= day <= 31) => :no_such_day(day)
+    :months(_, :nth(week, _)) if not (1 <= week <= 4) => :no_such_week(week)
+    else => none
+  }
+}
+
+// A pattern's dates, from a first date to the calendar's end.
+pub type Dates {
+  pattern: Pattern,
+  first: Date,
+  // A weekly pattern's days in order, from 0 for Monday.
+  weekdays: List<Int>,
+  // How many of the pattern's dates in the first week or month are before the first date.
+  missed: Int,
+}
+
+pub fn Dates.new(pattern: Pattern, first: Date) -> Dates fails PatternError {
+  if pattern.fault() is some(reason) { fail reason }
+
+  var weekdays = List<Int>()
+  if pattern is :weeks(_, listed) {
+    weekdays = in_order_once(listed.map(weekday => Int(weekday)))
+  }
+
+  missed = match pattern {
+    :days(_) => 0
+    :weeks(_, _) => weekdays.partition_point(weekday => weekday < first.weekday() - 1)
+    :months(_, day) => if day.in_month_of(first).day < first.day { 1 } else { 0 }
+  }
+
+  Dates { pattern, first, weekdays, missed }
+}
+
+// Sorts the numbers, and drops any duplicates.
+internal fn in_order_once(take numbers: List<Int>) -> List<Int> {
+  numbers.sort()
+  numbers.dedup()
+  numbers
+}
+
+// Returns the date that has `index` others before it, unless the calendar ends first. It's worked
+// out from the first date alone, so it can't drift, and a late one takes no longer.
+pub fn Dates.get(self, index: Size) -> Date? {
+  position = index + @missed
+  match @pattern {
+    :days(interval) => @first.plus_days(try position.checked_mul(interval))
+    :weeks(interval, _) => {
+      weeks = try (position / @weekdays.size).checked_mul(interval)
+      days = @weekdays[position % @weekdays.size] - (@first.weekday() - 1)
+      @first.plus_days(try Int.of(i128(weeks) * 7 + days))
+    }
+    :months(interval, day) =>
+      day.in_month_of(try @first.plus_months(try position.checked_mul(interval)))
+  }
+}
+
+fn MonthDay.in_month_of(self, date: Date) -> Date {
+  first = date.with_day(1)
+  length = time.days_in_month(date.year, date.month)
+  day = match self {
+    :fixed(number) => min(number, length)
+    :nth(week, weekday) => weekday.on_or_after(7 * week - 6, first)
+    :last(weekday) => weekday.on_or_after(length - 6, first)
+  }
+
+  Date { ..date, day }
+}
