@@ -1,6 +1,7 @@
 // Zones and shorthands that the tests share.
 
-import time { Date }
+import time { Date, TimeOfDay }
+import ./plans { End, Plan }
 import ./reading { Reading }
 import ./yearly { YearlyChange, YearlyRule }
 import ./zones { Change, Zone, ZoneTable }
@@ -11,6 +12,15 @@ pub fn face(text: Str) -> Reading { Reading.parse(text) else panic("not a readin
 
 // The instant at which UTC shows this reading.
 pub fn utc(text: Str) -> Moment { Moment.epoch() + face(text).micros * 1us }
+
+pub fn daily(first: Str, times: Str = "09:00", end: End? = none) -> Plan {
+  Plan {
+    first_date: date(first),
+    times: times.words().map(text => TimeOfDay.parse(text) else panic("not a time: {text}")),
+    pattern: :days(1),
+    end,
+  }
+}
 
 pub fn american_rule() -> YearlyRule {
   YearlyRule {
