@@ -6,7 +6,10 @@ pub module
 must only panic explicitly
 
 import ./core/days
+import ./core/patterns
+import ./core/plans
 import ./core/reading
+import ./core/schedules
 import ./core/yearly
 import ./core/zoned
 import ./core/zones
@@ -44,3 +47,13 @@ pub type Step = zoned.Step
 pub type Direction = zoned.Direction
 
 pub type Day = days.Day
+
+pub type Schedule = schedules.Schedule
+pub type Entry = schedules.Entry
+pub type Outcome = schedules.Outcome
+pub type Plan = plans.Plan
+pub type End = plans.End
+pub type PlanError = plans.PlanError
+pub type Pattern = patterns.Pattern
+pub type MonthDay = patterns.MonthDay
+pub type PatternError = patterns.PatternError

@@ -1,0 +1,78 @@
+// A plan's entries in a zone, and the searches for those that are due.
+//
+// Entries needn't be due in the order of their numbers, since a policy can move one past another.
+// So a search resolves every entry whose reading is near enough, and then sorts them.
+
+import ./plans { Plan, PlanError, Series, Slot }
+import ./reading { OutOfRange, Reading, micros_per_day }
+import ./zoned { Policy, Rejected, Resolved, ZonedTime }
+import ./zones { Zone }
+
+// Just what `ZonedTime.resolve` returned, or failed with.
+pub type Outcome = resolved(Resolved) | rejected(Rejected) | out_of_range
+
+// An entry is due at its resolved instant. If it has none, it's due at the jump that skipped its
+// reading, or else at the first instant that shows it.
+pub data Entry { number: Int, wanted: Reading, due: Moment, outcome: Outcome }
+
+// A schedule never changes, and its copies share one plan.
+pub type Schedule { zone: Zone, series: Frozen<Series>, policy: Policy }
+
+pub fn Schedule.new(zone: Zone, take plan: Plan, policy: Policy) -> Schedule fails PlanError {
+  Schedule { zone, series: Frozen.of(Series(plan)), policy }
+}
+
+// Returns the same schedule in a zone that was made from a revised table. Its entries keep their
+// numbers and wanted readings, and each is resolved afresh.
+pub fn Schedule.revise(self, revised: Zone) -> Schedule { Schedule { ..self, zone: revised } }
+
+// Lists the entries that are due from `start` until just before `end`, by due instant and then by
+// number.
+pub fn Schedule.due_between(self, start: Moment, end: Moment) -> List<Entry> {
+  var entries = List<Entry>(), number = @first_candidate(start)
+  last = @last_candidate(end)
+  while @series.first_given(number, last) is some(slot) {
+    entry = @entry(slot)
+    if start <= entry.due < end { entries.push(entry) }
+    number = slot.number + 1
+  }
+
+  entries.sort_by(entry => (entry.due, entry.number))
+  entries
+}
+
+// Every entry with a lower number than this is due before the instant.
+fn Schedule.first_candidate(self, instant: Moment) -> Size {
+  @series.count_before(instant.micros() - micros_per_day) + 1
+}
+
+// Every entry with a higher number than this is due at the instant or later.
+fn Schedule.last_candidate(self, instant: Moment) -> Size {
+  @series.count_before(instant.micros() + micros_per_day)
+}
+
+fn Schedule.entry(self, slot: Slot) -> Entry {
+  outcome = @resolve(slot.wanted)
+  due = if outcome is :resolved(resolved) {
+    resolved.time.instant
+  } else {
+    match @zone.locate(slot.wanted) {
+      :once(only) => only
+      :repeated(instants) => instants[0]
+      :skipped(gap) => gap.at
+    }
+  }
+
+  Entry { number: slot.number, wanted: slot.wanted, due, outcome }
+}
+
+fn Schedule.resolve(self, wanted: Reading) -> Outcome {
+  resolved = ZonedTime.resolve(@zone, wanted, @policy) catch failure {
+    return match failure {
+      Rejected(rejected) => :rejected(rejected)
+      OutOfRange(_) => :out_of_range
+    }
+  }
+
+  :resolved(resolved)
+}

@@ -1,0 +1,153 @@
+import ./samples { apia, daily, date, face, new_york, one_change, utc }
+import ./zones { ZoneTable }
+
+const usual = Policy { skipped: :later, repeated: :earlier }
+const earliest = Moment.epoch() - (1 << 59) * 1us
+const latest = Moment.epoch() + (1 << 59) * 1us
+
+fn in_new_york(plan: Plan, policy: Policy = usual) -> Schedule {
+  Schedule(new_york(), plan, policy)
+}
+
+fn Schedule.everything(self) -> List<Entry> { @due_between(earliest, latest) }
+
+fn dues(entries: [Entry]) -> List<(Int, Moment)> { entries.map(entry => (entry.number, entry.due)) }
+
+fn shown(entries: [Entry]) -> Text {
+  lines = entries.map(entry => match entry.outcome {
+    :resolved(resolved) => "{entry.number} {resolved.time} {resolved.how}"
+    :rejected(_) => "{entry.number} rejected"
+    :out_of_range => "{entry.number} out of range"
+  })
+
+  lines.join("\n")
+}
+
+test "a skipped reading doesn't move the next day's" {
+  entries = in_new_york(daily("2027-03-13", "02:30", :count(3))).everything()
+  expect entries[1].wanted == face("2027-03-14T02:30")
+  expect shown(entries) == """
+    1 2027-03-13T02:30-05:00[New_York] unique
+    2 2027-03-14T03:30-04:00[New_York] skipped(later)
+    3 2027-03-15T02:30-04:00[New_York] unique
+    """
+}
+
+test "a revision resolves the wanted readings afresh" {
+  schedule = in_new_york(daily("2027-03-13", "02:30", :count(3)))
+  revised = schedule.revise(Zone(ZoneTable { name: "Fixed", first_offset: -5h }))
+  expect shown(revised.everything()) == """
+    1 2027-03-13T02:30-05:00[Fixed] unique
+    2 2027-03-14T02:30-05:00[Fixed] unique
+    3 2027-03-15T02:30-05:00[Fixed] unique
+    """
+}
+
+test "a rejected entry is due at its jump, and the others are unaffected" {
+  plan = daily("2027-03-13", "02:30", :count(3))
+  entries = in_new_york(plan, Policy { ..usual, skipped: :reject }).everything()
+  as_usual = in_new_york(plan).everything()
+  jump = utc("2027-03-14T07:00")
+  expect entries.size == 3 and entries[0] == as_usual[0] and entries[2] == as_usual[2]
+  expect entries[1].number == 2 and entries[1].due == jump
+  expect entries[1].outcome is :rejected(:skipped(reading, gap))
+    and reading == face("2027-03-14T02:30")
+    and gap.at == jump
+}
+
+test "an entry that the policy would move out of the calendar is due at its jump" {
+  zone = one_change("Last", 0s, "9999-12-31T23:00", 1h)
+  entries = Schedule(zone, daily("9999-12-30", "23:30"), usual).everything()
+  expect dues(entries) == [(1, utc("9999-12-30T23:30")), (2, utc("9999-12-31T23:00"))]
+  expect entries[1].outcome is :out_of_range
+}
+
+test "a monthly entry doesn't drift" {
+  plan = Plan { ..daily("2028-01-01", end: :count(4)), pattern: :months(1, :fixed(31)) }
+  expect shown(in_new_york(plan).everything()) == """
+    1 2028-01-31T09:00-05:00[New_York] unique
+    2 2028-02-29T09:00-05:00[New_York] unique
+    3 2028-03-31T09:00-04:00[New_York] unique
+    4 2028-04-30T09:00-04:00[New_York] unique
+    """
+}
+
+test "a date before the first uses up no number" {
+  plan = Plan { ..daily("2027-01-30", end: :count(2)), pattern: :months(3, :last(:friday)) }
+  expect shown(in_new_york(plan).everything()) == """
+    1 2027-04-30T09:00-04:00[New_York] unique
+    2 2027-07-30T09:00-04:00[New_York] unique
+    """
+}
+
+fn fortnightly() -> Schedule {
+  plan = daily("2027-03-03", end: :last_date(date("2027-03-29")))
+  in_new_york(Plan { ..plan, pattern: :weeks(2, [:friday, :monday, :friday]) })
+}
+
+test "a weekly entry keeps its time of day across a change" {
+  expect shown(fortnightly().everything()) == """
+    1 2027-03-05T09:00-05:00[New_York] unique
+    2 2027-03-15T09:00-04:00[New_York] unique
+    3 2027-03-19T09:00-04:00[New_York] unique
+    4 2027-03-29T09:00-04:00[New_York] unique
+    """
+}
+
+fn around_the_gap() -> Schedule {
+  in_new_york(daily("2027-03-14", "03:30 02:30 03:00", :count(4)))
+}
+
+test "entries come by due instant, and then by number" {
+  expect dues(around_the_gap().everything()) == [
+    (2, utc("2027-03-14T07:00")),
+    (1, utc("2027-03-14T07:30")),
+    (3, utc("2027-03-14T07:30")),
+    (4, utc("2027-03-15T06:30")),
+  ]
+}
+
+test "a window has its start but not its end" {
+  (schedule, start) = (around_the_gap(), utc("2027-03-14T07:00"))
+  expect dues(schedule.due_between(start, start + 30m)) == [(2, start)]
+  expect schedule.due_between(start, start).is_empty()
+  expect schedule.due_between(latest, earliest).is_empty()
+}
+
+test "a repeated reading is due once, and at its first instant if it's rejected" {
+  (choice, text) = each(
+    (zoned.IfRepeated.earlier, "2 2027-11-07T01:30-04:00[New_York] repeated(earlier)"),
+    (zoned.IfRepeated.reject, "2 rejected"),
+  )
+
+  schedule = in_new_york(daily("2027-11-06", "01:30"), Policy { ..usual, repeated: choice })
+  entries = schedule.due_between(utc("2027-11-07T00:00"), utc("2027-11-08T00:00"))
+  expect shown(entries) == text and entries[0].due == utc("2027-11-07T05:30")
+}
+
+test "a skipped date's entry can be due with the day before's" {
+  plan = daily("2011-12-29", end: :count(3))
+  expect dues(Schedule(apia(), plan, Policy { ..usual, skipped: :earlier }).everything())
+    == [(1, utc("2011-12-29T19:00")), (2, utc("2011-12-29T19:00")), (3, utc("2011-12-30T19:00"))]
+}
+
+fn refusal(plan: Plan) -> Text {
+  _ = Schedule(Zone.utc(), plan, usual) catch reason { return "{reason}" }
+  "it's accepted"
+}
+
+test "a refusal names the fault" {
+  plan = daily("2027-03-03")
+  expect refusal(Plan { ..plan, pattern: :days(0) })
+    == "the pattern can't be used: the interval 0 is less than 1"
+  expect refusal(Plan { ..plan, pattern: :months(1, :fixed(32)) })
+    == "the pattern can't be used: the day 32 isn't from 1 to 31"
+  expect refusal(Plan { ..plan, pattern: :months(1, :nth(5, :friday)) })
+    == "the pattern can't be used: the week 5 isn't from 1 to 4"
+  expect refusal(Plan { ..plan, pattern: :weeks(1, []) })
+    == "the pattern can't be used: it has no weekdays"
+  expect refusal(Plan { ..plan, times: [] }) == "there are no times of day"
+  expect refusal(Plan { ..plan, end: :count(0) }) == "the count 0 is less than 1"
+  expect refusal(Plan { ..plan, end: :last_date(date("2027-03-02")) })
+    == "the last date, 2027-03-02, is before the first"
+}
