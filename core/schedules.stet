@@ -8,6 +8,10 @@ import ./reading { OutOfRange, Reading, micros_per_day }
 import ./zoned { Policy, Rejected, Resolved, ZonedTime }
 import ./zones { Zone }
 
+// The ends of a Moment's range, which are thousands of years from any entry.
+const earliest = Moment.epoch() - (1 << 59) * 1us
+const latest = Moment.epoch() + (1 << 59) * 1us
+
 // Just what `ZonedTime.resolve` returned, or failed with.
 pub type Outcome = resolved(Resolved) | rejected(Rejected) | out_of_range
 
@@ -39,6 +43,24 @@ pub fn Schedule.due_between(self, start: Moment, end: Moment) -> List<Entry> {
 
   entries.sort_by(entry => (entry.due, entry.number))
   entries
+}
+
+// Lists all the entries that are due soonest after an instant, by number. It's empty if none is.
+pub fn Schedule.next_after(self, instant: Moment) -> List<Entry> {
+  // The next are due no later than any one entry that's sure to be after the instant.
+  start = instant + 1us
+  beyond = @series.first_given(@last_candidate(start) + 1)
+  end = if beyond is some(slot) { @entry(slot).due + 1us } else { latest }
+  soonest = @due_between(start, end).first()?.due else return []
+  @due_between(soonest, soonest + 1us)
+}
+
+// Lists all the entries that were due last before an instant, by number. It's empty if none was.
+pub fn Schedule.previous_before(self, instant: Moment) -> List<Entry> {
+  beyond = @series.last_given(@first_candidate(instant) - 1)
+  start = if beyond is some(slot) { @entry(slot).due } else { earliest }
+  last = @due_between(start, instant).last()?.due else return []
+  @due_between(last, last + 1us)
 }
 
 // Every entry with a lower number than this is due before the instant.

@@ -2,8 +2,6 @@ import ./samples { apia, daily, date, face, new_york, one_change, utc }
 import ./zones { ZoneTable }
 
 const usual = Policy { skipped: :later, repeated: :earlier }
-const earliest = Moment.epoch() - (1 << 59) * 1us
-const latest = Moment.epoch() + (1 << 59) * 1us
 
 fn in_new_york(plan: Plan, policy: Policy = usual) -> Schedule {
   Schedule(new_york(), plan, policy)
@@ -129,6 +127,61 @@ test "a skipped date's entry can be due with the day before's" {
   plan = daily("2011-12-29", end: :count(3))
   expect dues(Schedule(apia(), plan, Policy { ..usual, skipped: :earlier }).everything())
     == [(1, utc("2011-12-29T19:00")), (2, utc("2011-12-29T19:00")), (3, utc("2011-12-30T19:00"))]
+}
+
+test "there's nothing after the last entry, or before the first" {
+  expect fortnightly().next_after(utc("2027-03-29T13:00")).is_empty()
+  expect fortnightly().previous_before(utc("2027-03-05T14:00")).is_empty()
+}
+
+test "entries that are due together are both next" {
+  due = utc("2027-03-14T07:30")
+  expect dues(around_the_gap().next_after(utc("2027-03-14T07:00"))) == [(1, due), (3, due)]
+}
+
+test "a microsecond decides what's next or previous" {
+  (schedule, due) = (fortnightly(), utc("2027-03-15T13:00"))
+  expect dues(schedule.next_after(due - 1us)) == [(2, due)]
+  expect dues(schedule.previous_before(due + 1us)) == [(2, due)]
+}
+
+test "within a repeated hour, the policy decides what's next" {
+  (plan, now) = (daily("2027-11-06", "01:30"), utc("2027-11-07T05:45"))
+  expect dues(in_new_york(plan).next_after(now)) == [(3, utc("2027-11-08T06:30"))]
+  expect dues(in_new_york(plan, Policy { ..usual, repeated: :later }).next_after(now))
+    == [(2, utc("2027-11-07T06:30"))]
+}
+
+test "a date is cancelled by the wanted reading, and not the resolved one" {
+  (plan, policy) = (daily("2011-12-29", end: :count(3)), Policy { ..usual, skipped: :earlier })
+  (due, now) = (utc("2011-12-29T19:00"), utc("2011-12-30T19:00"))
+  expect dues(Schedule(apia(), plan, policy).previous_before(now)) == [(1, due), (2, due)]
+
+  without_first = Plan { ..plan, cancelled: [date("2011-12-29")] }
+  expect dues(Schedule(apia(), without_first, policy).previous_before(now)) == [(2, due)]
+}
+
+test "the calendar's end ends a schedule" {
+  schedule = in_new_york(daily("2027-01-01"))
+  last = schedule.next_after(utc("9999-12-31T00:00"))
+  expect shown(last) == "2912078 9999-12-31T09:00-05:00[New_York] unique"
+  expect schedule.next_after(last[0].due).is_empty()
+}
+
+test "a huge interval leaves only the first entry" {
+  schedule = in_new_york(Plan { ..daily("2027-01-01"), pattern: :days(9_000_000_000_000_000_000) })
+  due = utc("2027-01-01T14:00")
+  expect dues(schedule.everything()) == [(1, due)]
+  expect schedule.next_after(due).is_empty()
+  expect dues(schedule.previous_before(latest)) == [(1, due)]
+}
+
+test "I can ask from outside the calendar, and an entry may be due outside UTC's" {
+  zone = one_change("Wide", 14h, "2000-01-01T00:00", -12h)
+  schedule = Schedule(zone, daily("0000-01-01", "00:00 23:59"), usual)
+  expect shown(schedule.next_after(earliest)) == "1 0000-01-01T00:00+14:00[Wide] unique"
+  expect shown(schedule.previous_before(latest)) == "7304850 9999-12-31T23:59-12:00[Wide] unique"
+  expect schedule.next_after(latest).is_empty() and schedule.previous_before(earliest).is_empty()
 }
 
 fn refusal(plan: Plan) -> Text {
