@@ -8,25 +8,25 @@ import wallclock {
 
 // The model counts instants and faces in hours since 1970.
 const hour = 3_600_000_000
-const first_face = -719_528 * 24
-const last_face = 2_932_897 * 24 - 1
+pub const first_face = -719_528 * 24
+pub const last_face = 2_932_897 * 24 - 1
 
 // A zone's changes begin at a midnight that's near the calendar's start, its middle or its end.
-table Era  | start: Int {
-  earliest | first_face
-  present  | 20_826 * 24
-  latest   | last_face + 1 - 24
+pub table Era | start: Int {
+  earliest    | first_face
+  present     | 20_826 * 24
+  latest      | last_face + 1 - 24
 }
 
 type Hours = Int where -23 <= it <= 23
 type Pause = Int where 1 <= it <= 12
 type Steps = List<(Pause, Hours)> where it.size <= 4
 
-data Sketch { first_offset: Hours, steps: Steps }
+pub data Sketch { first_offset: Hours, steps: Steps }
 
-data Model { first_offset: Int, changes: List<(Int, Int)> }
+pub data Model { first_offset: Int, changes: List<(Int, Int)> }
 
-fn Model.new(sketch: Sketch, era: Era) -> Model {
+pub fn Model.new(sketch: Sketch, era: Era) -> Model {
   var changes = List<(Int, Int)>(), at = era.start - 12
   for (pause, offset) in sketch.steps {
     at += pause
@@ -36,11 +36,11 @@ fn Model.new(sketch: Sketch, era: Era) -> Model {
   Model { first_offset: sketch.first_offset, changes }
 }
 
-fn moment(instant: Int) -> Moment { Moment.epoch() + instant * 1h }
-fn reading(face: Int) -> Reading { Reading { micros: face * hour } }
+pub fn moment(instant: Int) -> Moment { Moment.epoch() + instant * 1h }
+pub fn reading(face: Int) -> Reading { Reading { micros: face * hour } }
 fn is_in_calendar(face: Int) -> Bool { first_face <= face <= last_face }
 
-fn Model.zone(self) -> Zone {
+pub fn Model.zone(self) -> Zone {
   changes = @changes.map(((at, offset)) => Change { at: moment(at), offset: offset * 1h })
   Zone(ZoneTable { name: "", first_offset: @first_offset * 1h, changes })
 }
@@ -56,17 +56,17 @@ fn Model.offset(self, instant: Int) -> Int {
 
 fn Model.face(self, instant: Int) -> Int { instant + @offset(instant) }
 
-fn Model.showing(self, face: Int) -> List<Int> {
+pub fn Model.showing(self, face: Int) -> List<Int> {
   List.filled_by(49, i => face - 24 + i).filter(instant => @face(instant) == face)
 }
 
-fn Model.first_reaching(self, face: Int) -> Int {
+pub fn Model.first_reaching(self, face: Int) -> Int {
   var instant = face - 24
   while @face(instant) < face { instant += 1 }
   instant
 }
 
-type Outcome = resolved(Moment, Reading, Resolution) | rejected(Rejected) | out_of_range
+pub type Outcome = resolved(Moment, Reading, Resolution) | rejected(Rejected) | out_of_range
 
 fn outcome_of(call: fn() -> Resolved fails Rejected | OutOfRange) -> Outcome {
   resolved = call() catch failure {
@@ -84,7 +84,7 @@ fn Model.arrive(self, instant: Int, face: Int, how: Resolution) -> Outcome {
   :resolved(moment(instant), reading(face), how)
 }
 
-fn Model.resolve(self, face: Int, policy: Policy) -> Outcome {
+pub fn Model.resolve(self, face: Int, policy: Policy) -> Outcome {
   if not is_in_calendar(face) { return :out_of_range }
   instants = @showing(face)
   if instants.size == 1 { return @arrive(instants[0], face, :unique) }
@@ -125,7 +125,7 @@ fn Model.instants(self, era: Era) -> List<Int> {
 }
 
 // A generated offset would hardly ever be one that the zone has.
-fn Model.policy(self, choices: Policy) -> Policy {
+pub fn Model.policy(self, choices: Policy) -> Policy {
   repeated: IfRepeated = match choices.repeated {
     :with_offset(_) => :with_offset(@first_offset * 1h)
     else => choices.repeated
