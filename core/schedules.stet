@@ -5,6 +5,7 @@
 
 import ./plans { Plan, PlanError, Series, Slot }
 import ./reading { OutOfRange, Reading, micros_per_day }
+import ./timeline { Offset }
 import ./zoned { Policy, Rejected, Resolved, ZonedTime }
 import ./zones { Zone }
 
@@ -65,12 +66,21 @@ pub fn Schedule.previous_before(self, instant: Moment) -> List<Entry> {
 
 // Every entry with a lower number than this is due before the instant.
 fn Schedule.first_candidate(self, instant: Moment) -> Size {
-  @series.count_before(instant.micros() - micros_per_day) + 1
+  (least, _) = @offsets_near(instant)
+  @series.count_before(instant.micros() + least) + 1
 }
 
 // Every entry with a higher number than this is due at the instant or later.
 fn Schedule.last_candidate(self, instant: Moment) -> Size {
-  @series.count_before(instant.micros() + micros_per_day)
+  (_, greatest) = @offsets_near(instant)
+  @series.count_before(instant.micros() + greatest)
+}
+
+// Only a reading within a day of the instant is in doubt, and it's resolved by the offsets within a
+// day of itself. Usually there's just one, so a search resolves hardly any entries in vain.
+fn Schedule.offsets_near(self, instant: Moment) -> (Offset, Offset) {
+  reach = 2 * micros_per_day
+  @zone.timeline.offset_range(instant.micros() - reach, instant.micros() + reach)
 }
 
 fn Schedule.entry(self, slot: Slot) -> Entry {

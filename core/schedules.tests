@@ -1,3 +1,4 @@
+import time { TimeOfDay }
 import ./samples { apia, daily, date, face, new_york, one_change, utc }
 import ./zones { ZoneTable }
 
@@ -182,6 +183,17 @@ test "I can ask from outside the calendar, and an entry may be due outside UTC's
   expect shown(schedule.next_after(earliest)) == "1 0000-01-01T00:00+14:00[Wide] unique"
   expect shown(schedule.previous_before(latest)) == "7304850 9999-12-31T23:59-12:00[Wide] unique"
   expect schedule.next_after(latest).is_empty() and schedule.previous_before(earliest).is_empty()
+}
+
+// This would run out of time if a step began at the first date, or resolved whole days of entries.
+test "stepping through a dense schedule is quick, thousands of years on" {
+  times = List.filled_by(86_400, second => TimeOfDay.from_ms_since_midnight(second * 1000))
+  schedule = in_new_york(Plan { ..daily("2027-01-01"), times })
+  start = utc("9999-12-31T05:00")
+  for second in 0..3600 {
+    expect dues(schedule.next_after(start + (second - 1) * 1s))
+      == [(2_912_077 * 86_400 + second + 1, start + second * 1s)]
+  }
 }
 
 fn refusal(plan: Plan) -> Text {

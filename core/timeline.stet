@@ -117,6 +117,19 @@ pub fn Timeline.offset_at(self, instant: Instant) -> Offset {
   @stretch_from(instant).offset
 }
 
+// Returns the least and the greatest offset from `first` to `last`.
+pub fn Timeline.offset_range(self, first: Instant, last: Instant) -> (Offset, Offset) {
+  var stretch = @stretch_from(first)
+  var least = stretch.offset, greatest = stretch.offset
+  while stretch.end <= last {
+    stretch = @stretch_from(stretch.end)
+    least = min(least, stretch.offset)
+    greatest = max(greatest, stretch.offset)
+  }
+
+  (least, greatest)
+}
+
 // Lists every instant at which the clock shows this face, earliest first.
 pub fn Timeline.instants_showing(self, face: Face) -> List<Int> {
   claim every instant in result { @face_of(instant) == face }
