@@ -35,7 +35,7 @@ fn main() {
 }
 ```
 
-demo/main.stet is a longer program, which also revises a table.
+demo/main.stet is a longer program, which also revises a table and follows a schedule. `stet run demo/main.stet` runs it.
 
 ## The calls
 An *instant* is a `Moment`. A `Reading` is the date and time on a clock face, to the microsecond. A `ZonedTime` has a `zone`, an `instant` and its `reading`.
@@ -53,7 +53,7 @@ An *instant* is a `Moment`. A `Reading` is the date and time on a clock face, to
 | Find a local day's `start`, `end` and `length()` | `Day.on(zone, date)` or `Day.containing(time)` |
 | Follow a revised table | `revise(new_zone, :instant)` or `revise(new_zone, :reading(policy))` |
 
-A call that takes a policy returns a `Resolved`, with the `time`, the `wanted` reading, and `how` it was resolved: `:unique`, `:skipped(choice)`, `:repeated(choice)`, or `:kept` if the instant was left alone. A call fails with `OutOfRange` if its reading would be outside the years 0 to 9999.
+Each of these that takes a policy returns a `Resolved`, with the `time`, the `wanted` reading, and `how` it was resolved: `:unique`, `:skipped(choice)`, `:repeated(choice)`, or `:kept` if the instant was left alone. A call fails with `OutOfRange` if its reading would be outside the years 0 to 9999.
 
 | Choice | `skipped`: 02:30, when 02:00 jumps to 03:00 | `repeated` |
 |-|-|-|
@@ -69,13 +69,46 @@ When `round_clock` lands on a repeated reading, `:with_offset(time.offset())` ke
 
 A yearly change's day is `:fixed(21)`, `:nth(2, :sunday)`, `:last(:sunday)` or `:on_or_after(23, :friday)`. Its time is on the wall clock before the change, unless it says `clock: :utc`. Make each zone once and keep it, since that works out 400 years of its rule. Copies are cheap.
 
+## Repeating schedules
+Adding a span again and again drifts: a daily 02:30 stays at 03:30 after the clocks go forward. A `Schedule` works each entry out from its plan, so it doesn't. This goes on from the program above, with `Plan` and `Schedule` imported too, and `import time { Date, TimeOfDay }`:
+
+```stet
+plan = Plan {
+  first_date: Date { year: 2027, month: 3, day: 13 },
+  times: [TimeOfDay { hour: 2, minute: 30, second: 0, ms: 0 }],
+  pattern: :days(1),
+}
+
+// 2: 2027-03-14T03:30-04:00[New_York]
+// 3: 2027-03-15T02:30-04:00[New_York]
+for entry in Schedule(new_york, plan, policy).due_between(start.instant, start.instant + 48h) {
+  match entry.outcome {
+    :resolved(resolved) => Console.print("{entry.number}: {resolved.time}")
+    :rejected(_) | :out_of_range => Console.print("{entry.number}: can't resolve {entry.wanted}")
+  }
+}
+```
+
+| To | Write |
+|-|-|
+| Repeat every N days or weeks | `pattern: :days(n)` or `:weeks(n, [:monday, :friday])` |
+| Repeat every N months | `pattern: :months(n, day)`, where day is `:fixed(31)`, `:nth(2, :sunday)` or `:last(:friday)` |
+| End a plan | `end: :count(10)` or `:last_date(date)` |
+| Cancel some dates | `cancelled: [date]` |
+| Make a schedule | `Schedule(zone, plan, policy)`, which fails with `PlanError` |
+| List what's due from one instant until just before another | `due_between(start, end)` |
+| List what's due next, or was due last | `next_after(instant)`, `previous_before(instant)` |
+| Follow a revised table | `revise(new_zone)` |
+
+An `Entry` has its `number`, its `wanted` reading, the instant when it's `due`, and the `outcome` of resolving that reading. One that can't be resolved is still listed, and is due at the jump that skipped its reading, or the first instant that shows it. Entries come by due instant and then by number. Several can be due together, so next and previous return lists too, which are empty if there's none.
+
 ## What's proved
 These hold for every table, rule, time and policy. They rely on the claims of Stet's `time` module.
 - A zone's offset at any instant is that of the latest change that its table or its yearly rule has made. A table is refused exactly when it breaks one of the limits in NOTES.md, and the error names a fault that it has.
 - Converting between zones never changes the instant, and fails exactly when the reading is out of range.
 - `locate` gives exactly the instants that show a reading, or else the jump that skipped it.
 - A skipped or repeated reading gets the instant that the policy names, and the result says so. Under a policy, a time is kept as it is exactly when its reading and that reading's instants haven't changed. A result's `time` shows `wanted` unless that was skipped.
-- Every call that takes a policy fails with `Rejected` exactly when it has a reading to resolve and the policy rejects that. The failure holds that reading and just what `locate` says of it.
+- Every call on a time that takes a policy fails with `Rejected` exactly when it has a reading to resolve and the policy rejects that. The failure holds that reading and just what `locate` says of it.
 - Otherwise such a call fails only with `OutOfRange`, exactly when the wanted reading, or the time that the policy names for it, is outside the calendar. A span whose years and months leave the calendar counts as that too.
 - Each day ends where the next begins, no instant is in two days, and `Day.containing` finds the one that has a time. It fails exactly when the last day of 9999 has ended.
 - Elapsed arithmetic moves the instant by exactly that much, and clock-face arithmetic aims at the reading that's exactly that many years, months, days and microseconds away. `elapsed_until` gives the amount that leads to the other time's instant. `clock_until` gives the amount that leads to its reading on the first time's clock, which doesn't say which half of a repeated hour it's in. None of those fails for any reason but the ones above, or a time that's out of range.

@@ -1,8 +1,9 @@
 // Schedules a few things around New York's clock changes, and then the law changes.
 
-import time
+import time { Date, TimeOfDay }
 import wallclock {
-  Change, Day, Policy, Reading, Span, YearlyChange, YearlyRule, Zone, ZoneTable, ZonedTime,
+  Change, Day, Entry, Plan, Policy, Reading, Schedule, Span, YearlyChange, YearlyRule, Zone,
+  ZoneTable, ZonedTime,
 }
 
 // With `:reject`, a call would fail instead, so that a person could be asked.
@@ -61,10 +62,39 @@ fn show_revision(new_york: Zone) {
   Console.print("  the dentist is at  {booked.revise(revised, :reading(policy)).time}")
 }
 
+fn show_schedule(new_york: Zone) {
+  plan = Plan {
+    first_date: Date { year: 2027, month: 3, day: 13 },
+    times: [TimeOfDay { hour: 2, minute: 30, second: 0, ms: 0 }],
+    pattern: :days(1),  // Or :weeks(2, [:monday, :friday]), or :months(1, :last(:friday)).
+    end: :count(30),
+    cancelled: [Date { year: 2027, month: 3, day: 16 }],
+  }
+
+  backups = Schedule(new_york, plan, policy)
+  (start, end) = (instant("2027-03-13T00:00:00Z"), instant("2027-03-16T00:00:00Z"))
+  Console.print("A backup runs every night at 02:30:")
+  for entry in backups.due_between(start, end) { show_entry(entry) }
+
+  Console.print("March 16 is cancelled, so next:")
+  for entry in backups.next_after(end) { show_entry(entry) }
+}
+
+fn show_entry(entry: Entry) {
+  verdict = match entry.outcome {
+    :resolved(resolved) => "runs at {resolved.time}"
+    :rejected(reason) => "can't run: {reason}"
+    :out_of_range => "would be outside the calendar"
+  }
+
+  Console.print("  number {entry.number} wants {entry.wanted}, and {verdict}")
+}
+
 fn main() {
   new_york = Zone(new_york_table())
   show_arithmetic(new_york)
   show_alarm(new_york, reading("2027-03-14T02:30"))
   show_alarm(new_york, reading("2027-11-07T01:30"))
   show_revision(new_york)
+  show_schedule(new_york)
 }

@@ -15,5 +15,11 @@ test "the demo tells its story" {
     Summer time becomes permanent. Booked for 2027-12-01T09:00-05:00[America/New_York]:
       a launch is now at 2027-12-01T10:00-04:00[America/New_York]
       the dentist is at  2027-12-01T09:00-04:00[America/New_York]
+    A backup runs every night at 02:30:
+      number 1 wants 2027-03-13T02:30, and runs at 2027-03-13T02:30-05:00[America/New_York]
+      number 2 wants 2027-03-14T02:30, and runs at 2027-03-14T03:30-04:00[America/New_York]
+      number 3 wants 2027-03-15T02:30, and runs at 2027-03-15T02:30-04:00[America/New_York]
+    March 16 is cancelled, so next:
+      number 5 wants 2027-03-17T02:30, and runs at 2027-03-17T02:30-04:00[America/New_York]
     """
 }
