@@ -1,7 +1,9 @@
 // Patterns, such as "every two weeks on Monday and Friday", and the dates that they stand for.
 
 import time { Date }
-import ./yearly { Weekday }
+import ./yearly { Weekday, length_of }
+
+part patterns_meaning, patterns_lemmas
 
 // Each begins with its N, as in "every N days". Weeks begin on Monday.
 pub type Pattern = days(Int) | weeks(Int, List<Weekday>) | months(Int, MonthDay)
@@ -45,15 +47,27 @@ fn Pattern.fault(self) -> PatternError? {
 
 // A pattern's dates, from a first date to the calendar's end.
 pub type Dates {
-  pattern: Pattern,
-  first: Date,
+  pub readonly pattern: Pattern,
+  pub readonly first: Date,
   // A weekly pattern's days in order, from 0 for Monday.
   weekdays: List<Int>,
   // How many of the pattern's dates in the first week or month are before the first date.
-  missed: Int,
+  missed: Size,
 }
+  claim @pattern.is_valid()
+  claim match @pattern {
+    :days(_) => @missed == 0
+    :weeks(_, listed) => lists_weekdays(@weekdays, listed)
+      and @missed <= @weekdays.size
+      and every i, weekday in @weekdays { (i < @missed) == (weekday < weekday_of(@first)) }
+    :months(_, day) => @missed == if day.day_in(@first) < @first.day { 1 } else { 0 }
+  }
 
 pub fn Dates.new(pattern: Pattern, first: Date) -> Dates fails PatternError {
+  claim succeeds == pattern.is_valid()
+  claim if succeeds { result.pattern == pattern and result.first == first }
+  claim if fails reason { pattern.has_fault(reason) }
+
   if pattern.fault() is some(reason) { fail reason }
 
   var weekdays = List<Int>()
@@ -72,6 +86,9 @@ pub fn Dates.new(pattern: Pattern, first: Date) -> Dates fails PatternError {
 
 // Sorts the numbers, and drops any duplicates.
 internal fn in_order_once(take numbers: List<Int>) -> List<Int> {
+  claim is_rising(result)
+  claim every number: Int { result.has(number) == (old numbers).has(number) }
+
   numbers.sort()
   numbers.dedup()
   numbers
@@ -80,6 +97,8 @@ internal fn in_order_once(take numbers: List<Int>) -> List<Int> {
 // Returns the date that has `index` others before it, unless the calendar ends first. It's worked
 // out from the first date alone, so it can't drift, and a late one takes no longer.
 pub fn Dates.get(self, index: Size) -> Date? {
+  claim result == @at(index)
+
   position = index + @missed
   match @pattern {
     :days(interval) => @first.plus_days(try position.checked_mul(interval))
@@ -94,6 +113,9 @@ pub fn Dates.get(self, index: Size) -> Date? {
 }
 
 fn MonthDay.in_month_of(self, date: Date) -> Date {
+  proved require @is_valid()
+  claim month_of(result) == month_of(date) and result.day == @day_in(date)
+
   first = date.with_day(1)
   length = time.days_in_month(date.year, date.month)
   day = match self {
