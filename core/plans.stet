@@ -2,8 +2,10 @@
 // policies, so neither can make a schedule drift.
 
 import time { Date, TimeOfDay }
-import ./patterns { Dates, Pattern, PatternError, in_order_once }
-import ./reading { Reading }
+import ./patterns { Dates, Pattern, PatternError, in_order_once, is_rising }
+import ./reading { Reading, micros_per_day }
+
+part plans_meaning
 
 pub type End =
   // This counts cancelled entries too.
@@ -47,14 +49,23 @@ pub const most_entries = time.max_millis - time.min_millis + 1
 
 // A plan that's been checked, and arranged for finding an entry by its number.
 pub type Series {
-  plan: Plan,
+  pub readonly plan: Plan,
   dates: Dates,
   // In milliseconds since midnight, earliest first.
   times: List<Int>,
   cancelled: Set<Date>,
 }
+  claim @dates.pattern == @plan.pattern and @dates.first == @plan.first_date
+  claim @times.size > 0 and is_rising(@times)
+  claim every ms in @times { 0 <= ms < 86_400_000 }
+  claim lists_times(@times, @plan.times)
+  claim every date: Date { @cancelled.has(date) == @plan.cancelled.has(date) }
 
 pub fn Series.new(take plan: Plan) -> Series fails PlanError {
+  claim succeeds == plan.is_valid()
+  claim if succeeds { result.plan == plan }
+  claim if fails reason { plan.has_fault(reason) }
+
   dates = Dates(plan.pattern, plan.first_date) catch reason { fail :bad_pattern(reason) }
   if plan.times.is_empty() { fail :no_times }
   if plan.end is some(:count(count)) and count < 1 { fail :count_too_small(count) }
@@ -69,6 +80,8 @@ pub fn Series.new(take plan: Plan) -> Series fails PlanError {
 
 // Returns an entry's wanted reading, even if it's cancelled, or none if there's no such entry.
 fn Series.wanted(self, number: Size) -> Reading? {
+  claim result == @wanted_of(number)
+
   if number < 1 or @plan.end is some(:count(count)) and number > count { return none }
   date = try @dates.get((number - 1) / @times.size)
   if @plan.end is some(:last_date(last)) and date.is_after(last) { return none }
@@ -77,8 +90,16 @@ fn Series.wanted(self, number: Size) -> Reading? {
 
 // Counts the entries, cancelled or not, that want a reading before this face.
 pub fn Series.count_before(self, face: Int) -> Size {
+  claim result <= most_entries
+  claim every number: Size { @is_before(number, face) == (1 <= number <= result) }
+
   var low = 0, high = most_entries
   while low < high {
+    invariant 0 <= low <= high <= most_entries
+    invariant low == 0 or @is_before(low, face)
+    invariant high == most_entries or not @is_before(high + 1, face)
+    decreases high - low
+
     middle = (low + high + 1) / 2
     if @wanted(middle) is some(wanted) and wanted.micros < face {
       low = middle
@@ -87,25 +108,57 @@ pub fn Series.count_before(self, face: Int) -> Size {
     }
   }
 
+  prove every number: Size { @is_before(number, face) == (1 <= number <= low) } by {
+    entries_rise(self, number, low)
+    entries_rise(self, low + 1, number)
+    numbers_are_bounded(self, number)
+  }
+
   low
 }
 
 // Returns the first entry that isn't cancelled, of those numbered from `first` to `last`.
 pub fn Series.first_given(self, first: Size, last: Size = most_entries) -> Slot? {
+  proved require first >= 1, last <= most_entries
+  claim if result is some(found) { @gives(found) and first <= found.number <= last }
+  claim every slot: Slot {
+    if @gives(slot) and first <= slot.number <= last {
+      result is some(found) and found.number <= slot.number
+    }
+  }
+
   var number: Int = first
   while number <= last {
+    invariant number >= first
+    invariant every slot: Slot {
+      if first <= slot.number < number { not @gives(slot) }
+    }
+
+    decreases last - number
+
+    prove every slot: Slot {
+      if @gives(slot) and slot.number >= number { @wanted_of(number) is not none }
+    } by {
+      entries_rise(self, number, slot.number)
+    }
+
     wanted = try @wanted(number)
     if not @cancelled.has(wanted.date()) { return Slot { number, wanted } }
+    proof whole_date_is_cancelled(self, number)
     number += @times.size - (number - 1) % @times.size  // The next date's first.
   }
 
   none
 }
 
-// Returns the last entry that isn't cancelled, of those up to the one that's numbered `last`.
+// Returns the last entry that isn't cancelled, going back from the entry that's numbered `last`.
 pub fn Series.last_given(self, last: Size) -> Slot? {
+  claim if result is some(found) { @gives(found) and found.number <= last }
+
   var number = last
   loop {
+    decreases number
+
     wanted = try @wanted(number)
     if not @cancelled.has(wanted.date()) { return Slot { number, wanted } }
     number -= (number - 1) % @times.size + 1  // The previous date's last.
