@@ -91,6 +91,43 @@ pub proof fn readings_rise(series: Series, low: Int, high: Int) {
   }
 }
 
+// A reading's number depends only on which readings are wanted.
+pub proof fn numbering_is_unique(a: Series, b: Series, number: Int) {
+  require every reading: Reading { a.plan.wants(reading) == b.plan.wants(reading) }
+
+  claim a.nth(number) == b.nth(number)
+
+  decreases number
+
+  if number >= 1 {
+    numbering_is_unique(a, b, number - 1)
+    is_numbered_no_later(a, b, number)
+    is_numbered_no_later(b, a, number)
+  }
+}
+
+// If two series agree so far, b also wants a's next reading, so its own next can't be later.
+proof fn is_numbered_no_later(a: Series, b: Series, number: Int) {
+  require every reading: Reading { a.plan.wants(reading) == b.plan.wants(reading) }
+  require a.nth(number - 1) == b.nth(number - 1)
+
+  claim if a.nth(number) is some(reading) {
+    b.nth(number) is some(own) and own.micros <= reading.micros
+  }
+
+  if a.nth(number) is some(reading) {
+    numbered_readings_are_wanted(a, number)
+    wanted_readings_are_numbered(b, reading)
+    readings_rise(a, number - 1, number)
+    prove every other: Int {
+      if b.nth(other) == reading { b.nth(number) is some(own) and own.micros <= reading.micros }
+    } by {
+      readings_rise(b, other, number - 1)
+      readings_rise(b, number, other)
+    }
+  }
+}
+
 proof fn next_reading_is_later(series: Series, number: Int) {
   require number > 1
 

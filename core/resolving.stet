@@ -55,6 +55,7 @@ pub fn ZonedTime.resolve(zone: Zone, reading: Reading, policy: Policy) -> Resolv
   claim if fails Rejected(rejected) { rejected.describes(zone, reading) }
   claim (fails OutOfRange) == policy.leaves_calendar(zone, reading)
   claim never panics
+  claim terminates
 
   // No zone or policy puts a reading out of range, except in the calendar's first and last two
   // days.

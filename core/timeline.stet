@@ -119,9 +119,15 @@ pub fn Timeline.offset_at(self, instant: Instant) -> Offset {
 
 // Returns the least and the greatest offset from `first` to `last`.
 pub fn Timeline.offset_range(self, first: Instant, last: Instant) -> (Offset, Offset) {
+  claim every instant in first..=last { result.0 <= @offset_of(instant) <= result.1 }
+
   var stretch = @stretch_from(first)
   var least = stretch.offset, greatest = stretch.offset
   while stretch.end <= last {
+    invariant first < stretch.end
+    invariant every instant in first..stretch.end { least <= @offset_of(instant) <= greatest }
+    decreases last - stretch.end
+
     stretch = @stretch_from(stretch.end)
     least = min(least, stretch.offset)
     greatest = max(greatest, stretch.offset)
@@ -148,6 +154,8 @@ pub fn Timeline.instants_showing(self, face: Face) -> List<Int> {
       if instant < start and @face_of(instant) == face { found.has(instant) }
     }
 
+    // The list can't fill up, so a proof may speak of readings that no call has located.
+    invariant found.size <= start - (face - micros_per_day)
     decreases face + micros_per_day - start
 
     stretch = @stretch_from(start)

@@ -156,6 +156,7 @@ pub fn Zone.locate(self, reading: Reading) -> Occurrence {
   }
 
   claim never panics
+  claim terminates
 
   instants = @timeline.instants_showing(reading.micros)
   match instants {
