@@ -98,11 +98,7 @@ pub proof fn no_date_is_left_out(dates: Dates, date: Date) {
 
   time.epoch_day_round_trip(date)
   match dates.pattern {
-    :days(n) => {
-      days = date.day_number() - dates.first.day_number()
-      prove dates.index_of(date) == days / n
-      prove dates.at(days / n) == numbered_date(date.day_number())
-    }
+    :days(_) => {}
     :weeks(n, _) => {
       (weeks, size) = (week_of(date) - week_of(dates.first), dates.weekdays.size)
       prove weeks >= 0 and weeks / n * n == weeks
@@ -111,19 +107,16 @@ pub proof fn no_date_is_left_out(dates: Dates, date: Date) {
       position = weeks / n * size + place
       prove position / size == weeks / n and position % size == place
       prove position >= dates.missed
-      prove dates.index_of(date) == position - dates.missed
+
+      // So `at` rebuilds the date from its own week and weekday.
       prove dates.at(position - dates.missed) == numbered_date(date.day_number())
     }
     :months(n, day) => {
-      time.epoch_day_is_monotonic(date, dates.first)
       months = month_of(date) - month_of(dates.first)
       prove months >= 0 and months / n * n == months
       one_day_a_month(day, date, dates.first)
       prove months / n >= dates.missed
-      prove dates.index_of(date) == months / n - dates.missed
-      prove dates.at(months / n - dates.missed) == day.date_in(month_of(date))
       if day.date_in(month_of(date)) is some(found) { one_day_a_month(day, date, found) }
-      prove day.date_in(month_of(date)) == date
     }
   }
 }

@@ -129,13 +129,14 @@ pub fn Series.first_given(self, first: Size, last: Size = most_entries) -> Slot?
 
   var number: Int = first
   while number <= last {
-    invariant number >= first
+    // Only cancelled entries have been passed over.
     invariant every slot: Slot {
       if first <= slot.number < number { not @gives(slot) }
     }
 
     decreases last - number
 
+    // If there's no entry with this number, there's none with a higher one.
     prove every slot: Slot {
       if @gives(slot) and slot.number >= number { @wanted_of(number) is not none }
     } by {

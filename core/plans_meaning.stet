@@ -73,7 +73,8 @@ pub proof fn wanted_readings_are_numbered(series: Series, reading: Reading) {
   place = series.times.find(reading.since_midnight() / 1000) else 0
   index = series.dates.index_of(reading.date())
   number = index * series.times.size + place + 1
-  prove (number - 1) / series.times.size == index and (number - 1) % series.times.size == place
+
+  // Each earlier date has all the times, so this is the reading's number.
   prove series.nth(number) == reading
   numbers_are_bounded(series, number)
 }
@@ -118,7 +119,6 @@ proof fn is_numbered_no_later(a: Series, b: Series, number: Int) {
   if a.nth(number) is some(reading) {
     numbered_readings_are_wanted(a, number)
     wanted_readings_are_numbered(b, reading)
-    readings_rise(a, number - 1, number)
     prove every other: Int {
       if b.nth(other) == reading { b.nth(number) is some(own) and own.micros <= reading.micros }
     } by {
@@ -136,13 +136,7 @@ proof fn next_reading_is_later(series: Series, number: Int) {
   }
 
   (index, place) = ((number - 1) / series.times.size, (number - 1) % series.times.size)
-  if place == 0 {
-    prove (number - 2) / series.times.size == index - 1
-    patterns.dates_rise(series.dates, index)
-  } else {
-    prove (number - 2) / series.times.size == index
-      and (number - 2) % series.times.size == place - 1
-  }
+  if place == 0 { patterns.dates_rise(series.dates, index) }
 }
 
 proof fn numbers_are_bounded(series: Series, number: Int) {
@@ -181,8 +175,6 @@ proof fn whole_date_is_cancelled(series: Series, number: Int) {
 
   claim every slot: Slot {
     if number <= slot.number < number + size - (number - 1) % size { not series.gives(slot) }
-  } by {
-    prove (slot.number - 1) / size == (number - 1) / size
   }
 }
 

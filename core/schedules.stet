@@ -3,7 +3,6 @@
 // Entries needn't be due in the order of their numbers, since a policy can move one past another.
 // So a search resolves every entry whose reading is near enough, and then sorts them.
 
-import time { Date }
 import ./plans { Plan, PlanError, Series, Slot }
 import ./reading { OutOfRange, Reading, micros_per_day }
 import ./timeline { Offset }
@@ -67,7 +66,6 @@ pub fn Schedule.due_between(self, start: Moment, end: Moment) -> List<Entry> {
   var entries = List<Entry>(), number = @first_candidate(start)
   last = @last_candidate(end)
   while @series.first_given(number, last) is some(slot) {
-    invariant number >= 1
     invariant every entry in entries {
       @gives(entry) and start <= entry.due < end and entry.number < number
     }

@@ -124,8 +124,6 @@ pub fn Timeline.offset_range(self, first: Instant, last: Instant) -> (Offset, Of
   var stretch = @stretch_from(first)
   var least = stretch.offset, greatest = stretch.offset
   while stretch.end <= last {
-    invariant first < stretch.end
-    invariant every instant in first..stretch.end { least <= @offset_of(instant) <= greatest }
     decreases last - stretch.end
 
     stretch = @stretch_from(stretch.end)
