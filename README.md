@@ -1,5 +1,5 @@
 # wallclock
-A Stet package for times that are tied to a zone's changing offset. Across a clock change, tomorrow at nine and twenty-four hours from now are different times, so it has separate arithmetic for each. It never guesses about a reading that happens twice or never. You choose a policy, and the result says when that was used.
+A Stet package for times that are tied to a zone's changing offset. Across a clock change, tomorrow at nine and twenty-four hours from now are different times, so it has separate arithmetic for each. It never guesses about a reading that happens twice or never. You choose a policy, and the result says when that was used. It also has repeating schedules that don't drift.
 
 You supply the zones. The package has no zone database, and reads no file or clock. Add it to your program with `stet add DIR local/wallclock`, where DIR is this folder.
 
@@ -103,26 +103,32 @@ for entry in Schedule(new_york, plan, policy).due_between(start.instant, start.i
 An `Entry` has its `number`, its `wanted` reading, the instant when it's `due`, and the `outcome` of resolving that reading. One that can't be resolved is still listed, and is due at the jump that skipped its reading, or the first instant that shows it. Entries come by due instant and then by number. Several can be due together, so next and previous return lists too, which are empty if there's none.
 
 ## What's proved
-These hold for every table, rule, time and policy. They rely on the claims of Stet's `time` module.
+These hold for every table, rule, time, plan and policy. They rely on the claims of Stet's `time` module.
 - A zone's offset at any instant is that of the latest change that its table or its yearly rule has made. A table is refused exactly when it breaks one of the limits in NOTES.md, and the error names a fault that it has.
 - Converting between zones never changes the instant, and fails exactly when the reading is out of range.
 - `locate` gives exactly the instants that show a reading, or else the jump that skipped it.
 - A skipped or repeated reading gets the instant that the policy names, and the result says so. Under a policy, a time is kept as it is exactly when its reading and that reading's instants haven't changed. A result's `time` shows `wanted` unless that was skipped.
-- Every call on a time that takes a policy fails with `Rejected` exactly when it has a reading to resolve and the policy rejects that. The failure holds that reading and just what `locate` says of it.
+- Every `ZonedTime` call that takes a policy fails with `Rejected` exactly when it has a reading to resolve and the policy rejects that. The failure holds that reading and just what `locate` says of it.
 - Otherwise such a call fails only with `OutOfRange`, exactly when the wanted reading, or the time that the policy names for it, is outside the calendar. A span whose years and months leave the calendar counts as that too.
 - Each day ends where the next begins, no instant is in two days, and `Day.containing` finds the one that has a time. It fails exactly when the last day of 9999 has ended.
 - Elapsed arithmetic moves the instant by exactly that much, and clock-face arithmetic aims at the reading that's exactly that many years, months, days and microseconds away. `elapsed_until` gives the amount that leads to the other time's instant. `clock_until` gives the amount that leads to its reading on the first time's clock, which doesn't say which half of a repeated hour it's in. None of those fails for any reason but the ones above, or a time that's out of range.
 - A revision keeps the instant if you ask for that. If you ask for the reading, it keeps that, reports it as skipped, or fails as above.
 - Rounding picks the closest round value in the direction that you asked for. `round_clock` then resolves it by the policy. The other two fail exactly when the time has no day, or the rounded time is out of range.
 - A reading has the date and the time of day that it was made from.
+- A schedule wants just its plan's times on its pattern's dates, from the first date until the plan or the calendar ends, and numbers those from 1 in order. A number has the same wanted reading in any zone, under any policy, and whatever is cancelled. Revising a schedule changes only its zone.
+- A window lists every entry that's due in it and isn't cancelled, once, by due instant and then by number, and nothing else. Next and previous list just those at the nearest due instant strictly after or before yours, and are empty only if there's none.
+- An entry's outcome is just what resolving its reading gives. It's due at the resolved instant, or if that failed, at the jump or the first instant that shows the reading. No window has the same wanted reading twice.
+- A plan is refused exactly when it has an N or a count below 1, a day or a week out of range, no times, no weekdays, or a last date before its first. The error names a fault that it has.
+- No call on a schedule panics, and each one ends.
 - No index or sum can fail, and making a zone always ends. Making a zone, locating, resolving, converting, arithmetic on times, rounding, revising and finding a day never panic.
 
 ## What's checked at run time
 - In `Reading.parse`, that a fraction of a second can't carry a reading past the calendar's end.
-- That a rounding step is positive, and that a month, week, day, year or `micros` which you give is in its range. Your call panics if it isn't, so test outside input first, as with `Step.of(step)`.
+- That a rounding step is positive, and that a month, week, day, year or `micros` which you give is in its range. Your call panics if it isn't, so test outside input first, as with `Step.of(step)`. A plan's pattern and count need no such test, since a bad one is refused.
 - That a `Resolved` which you build or edit yourself shows its `wanted` reading unless that was skipped.
 
 ## What's only tested
 - All text: parsing and printing readings, their JSON, printing times, and the wording of failures. Parsing a reading and printing a time are compared with another implementation.
 - That two times are equal only if their zones are.
-- That the claims mean what people mean. Every IANA zone's table, and five real rules, are compared with another implementation. Resolving, clock-face arithmetic, revising, rounding and days are also compared with a model that tries every hour, in generated zones and at both ends of the calendar.
+- That a schedule answers quickly thousands of years after its first date. Next and previous do take longer for each cancelled date that they pass over.
+- That the claims mean what people mean. Every IANA zone's table, and five real rules, are compared with another implementation. Resolving, clock-face arithmetic, revising, rounding and days are also compared with a model that tries every hour, in generated zones and at both ends of the calendar. In such zones, schedules are compared with a model that walks through the calendar a day at a time.
