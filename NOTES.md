@@ -1,7 +1,13 @@
 # Notes
 
 ## Open questions
-None.
+- **What if a revision skips a saved time's reading, or repeats it but never with the written offset?**
+  The zone then has no one offset for it, and the ticket doesn't say what to do. Rule 3 forbids a guess,
+  and rule 8 a refusal that I didn't ask for. So here reading a time back takes a policy, as well as the
+  text and the zones, and uses it in just those two cases.
+- **Has the offset changed if the written reading is now skipped?** Here it always has, even if the
+  policy lands on a time with the written offset. That time is at another instant, so whoever is calling
+  in from abroad still has to be warned.
 
 ## Rules that must always hold
 1. Converting my time to another zone never changes the instant.
@@ -21,6 +27,11 @@ None.
     exactly once and in order, and nothing else. Stepping by next or previous finds the same entries.
 12. A schedule never drifts: an entry's number and wanted reading don't depend on the zone, the policy
     or what happened to any other entry.
+13. Printing any time and reading it back with its own zone gives an equal time, whose offset hasn't
+    changed.
+14. A time that's read back keeps its written reading, unless the result says that the reading is now
+    skipped. If it isn't at the instant that was written, the result says that the offset changed.
+15. No text makes reading a time back crash.
 
 ## Other rules
 - An offset is less than 24 hours from UTC. There are no leap seconds.
@@ -52,6 +63,9 @@ None.
 - After a revision that keeps the instant, `wanted` is the reading that the revised zone shows.
 - A revised zone needn't have the old one's name.
 - Two times are equal only if their zones are too. To see if they're simultaneous, compare instants.
+- A time that's read back is `kept`, under any policy, if its zone shows the written reading with the
+  written offset. So the offset says which half of a repeated hour is meant.
+- Text that's badly formed is refused as that, even if its zone is unknown too. A zone's name may be empty.
 - A schedule's weeks begin on Monday. Its weeks and months are counted from the first date's, even if
   that one has no date left. Dates before the first date use up no numbers.
 - A monthly day that a month lacks becomes that month's last.
