@@ -146,14 +146,8 @@ pub spec fn Span.is_days_and_time(self) -> Bool {
 // refused.
 pub fn Reading.parse(text: Str) -> Reading? {
   (date_text, rest) = text.cut(if text.has('T') { 'T' } else { ' ' })
-  (time_text, fraction) = (try rest).cut('.')
-  whole = Reading.new(try Date.parse(date_text), try TimeOfDay.parse(time_text))
-  digits = fraction else return whole
-  if time_text.size != "00:00:00".size or not (1 <= digits.size <= 6) { return none }
-  micros = try digits.pad_end(6, '0').to_u64()
-  Reading {
-    micros: FaceMicros.of(i128(micros) + whole.micros) else panic("a fraction is under a second"),
-  }
+  date = try Date.parse(date_text)
+  Reading { micros: date.day_number() * micros_per_day + try parse_clock(try rest) }
 }
 
 pub Reading is Shown {
@@ -174,4 +168,16 @@ pub fn clock_text(micros: Int) -> Text {
   if seconds % 60 != 0 or fraction != 0 { text.add(":{(seconds % 60).zero_pad(2)}") }
   if fraction != 0 { text.add(".{fraction.zero_pad(6)}") }
   text
+}
+
+// Reads HH:MM, with optional seconds and up to six digits of a fraction, as microseconds.
+pub fn parse_clock(text: Str) -> Int? {
+  claim if result is some(micros) { 0 <= micros < micros_per_day }
+
+  (whole_text, fraction) = text.cut('.')
+  whole = try TimeOfDay.parse(whole_text)
+  seconds = whole.ms_since_midnight() / 1000
+  digits = fraction else return seconds * 1_000_000
+  if whole_text.size != "00:00:00".size or not (1 <= digits.size <= 6) { return none }
+  seconds * 1_000_000 + Int(try digits.pad_end(6, '0').to_u64())
 }

@@ -52,6 +52,13 @@ test "a fraction of any length is part of the calendar's last second" {
   expect reading.micros == last_micros + 1 - 10.pow(6 - digits)
 }
 
+type DayMicros = Int where 0 <= it < micros_per_day
+
+test "less than a day comes back from its text" (micros: DayMicros) {
+  unit = each(1, 1000, 1_000_000, 60_000_000)
+  expect parse_clock(clock_text(micros / unit * unit)) == micros / unit * unit
+}
+
 test "a reading keeps its date and time of day" (date: Date, time_of_day: TimeOfDay) {
   reading = Reading(date, time_of_day)
   expect reading.date() == date and reading.time_of_day() == time_of_day
