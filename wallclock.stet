@@ -45,6 +45,8 @@ pub type Rejected = zoned.Rejected
 pub type Keep = zoned.Keep
 pub type Step = zoned.Step
 pub type Direction = zoned.Direction
+pub type Parsed = zoned.Parsed
+pub type ParseError = zoned.ParseError
 
 pub type Day = days.Day
 

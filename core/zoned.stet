@@ -2,11 +2,11 @@
 
 import ./days { Day }
 import ./reading {
-  OutOfRange, Reading, Span, clock_text, first_micros, last_micros, micros_per_day,
+  OutOfRange, Reading, Span, clock_text, first_micros, last_micros, micros_per_day, parse_clock,
 }
 import ./zones { Gap, Zone, moment }
 
-part resolving, moving, rounding
+part resolving, moving, rounding, parsing
 
 pub type ZonedTime {
   pub readonly zone: Zone,

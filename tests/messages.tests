@@ -1,6 +1,6 @@
 import wallclock {
-  Gap, OutOfRange, Reading, Rejected, RuleError, YearlyChange, YearlyRule, Zone, ZoneError,
-  ZoneTable,
+  Gap, OutOfRange, ParseError, Reading, Rejected, RuleError, YearlyChange, YearlyRule, Zone,
+  ZoneError, ZoneTable,
 }
 
 test "a table's faults are explained" {
@@ -40,4 +40,10 @@ test "a refused time is explained" {
   expect "{Rejected.repeated(reading, [at, at + 1h, at + 2h])}"
     == "1970-01-01T00:00 happens 3 times"
   expect "{OutOfRange {}}" == "the time is outside the years 0 to 9999"
+}
+
+test "text that can't be read back is explained" {
+  expect "{ParseError.badly_formed}"
+    == "the text isn't a reading, an offset and a zone, as in 2027-03-14T09:00-04:00[New_York]"
+  expect "{ParseError.unknown_zone("Paris")}" == "no zone is named \"Paris\""
 }
