@@ -1,4 +1,5 @@
 import ./samples { face, new_york, one_change, utc }
+import ./timeline { Offset }
 import ./zones { ZoneTable }
 
 const rejecting = Policy { skipped: :reject, repeated: :reject }
@@ -154,4 +155,47 @@ test "a skipped reading that the policy would move out of the calendar is refuse
   zone = one_change("End", 0s, "9999-12-31T23:00", 1h)
   policy = Policy { ..rejecting, skipped: :later }
   expect ZonedTime.parse("9999-12-31T23:30+00:00[End]", [zone], policy) fails OutOfRange {}
+}
+
+test "any time comes back from its text" (reading: Reading, offset: Offset, name: Text) {
+  // Whole minutes and whole seconds print in shorter forms.
+  (step, offset_step) = (each(1, 1_000_000, 60_000_000), each(1, 1_000_000, 60_000_000))
+  zone = fixed(name, offset / offset_step * offset_step * 1us)
+  saved = ZonedTime.resolve(zone, Reading { micros: reading.micros / step * step }, rejecting).time
+  expect unchanged(saved.text(), [zone]) == saved
+}
+
+// Whether the text fits the form, in which 0 stands for any digit, T may be a space and + a minus.
+fn fits(text: Str, form: Str) -> Bool {
+  if text.size != form.size { return false }
+  for at, byte in text.bytes {
+    is_allowed = match form[at] {
+      '0' => byte.is_digit()
+      'T' => byte is 'T' | ' '
+      '+' => byte is '+' | '-'
+      else => byte == form[at]
+    }
+
+    if not is_allowed { return false }
+  }
+
+  true
+}
+
+test "a text with one character changed is refused unless it's still well formed" {
+  // No digit is too large when it's made a 1.
+  (text, form) = ("2011-01-11T01:01:01.5-04:01:01.5[UTC]", "0000-00-00T00:00:00.0+00:00:00.0[UTC]")
+  at = each(0..text.size - "UTC]".size)
+  other = each("1", "+", "-", ":", ".", ",", "T", "t", "Z", " ", "[", "]", "\n", "é")
+  changed = text[..at] + other + text[at + 1..]
+
+  if fits(changed, form) {
+    expect ZonedTime.parse(changed, [], rejecting) fails ParseError.unknown_zone("UTC")
+  } else if other == "[" and text[at..] is ":01.5[UTC]" | ".5[UTC]" {
+    // The offset ends after its minutes or its seconds, and the rest is part of the name.
+    expect ZonedTime.parse(changed, [], rejecting) fails ParseError.unknown_zone(name)
+      and name == text[at + 1..text.size - 1]
+  } else {
+    expect ZonedTime.parse(changed, [], rejecting) fails ParseError.badly_formed
+  }
 }

@@ -2,8 +2,8 @@
 // or its claims, so it catches a slip that's made in both. Its zones are far wilder than real ones.
 
 import wallclock {
-  Change, Day, Direction, Gap, IfRepeated, IfSkipped, OutOfRange, Policy, Reading, Rejected,
-  Resolution, Resolved, Span, Zone, ZoneTable, ZonedTime,
+  Change, Day, Direction, Gap, IfRepeated, IfSkipped, OutOfRange, ParseError, Parsed, Policy,
+  Reading, Rejected, Resolution, Resolved, Span, Zone, ZoneTable, ZonedTime,
 }
 
 // The model counts instants and faces in hours since 1970.
@@ -180,6 +180,34 @@ test "revising agrees with the model" (first: Sketch, second: Sketch, era: Era, 
     }
 
     expect outcome_of(() => start.revise(revised, :reading(policy))) == expected
+  }
+}
+
+fn read_back(saved: ZonedTime, zone: Zone, policy: Policy) -> Parsed {
+  ZonedTime.parse(saved.text(), [zone], policy) catch ParseError(error) { panic("{error}") }
+}
+
+test "reading a time back agrees with the model" (
+  first: Sketch,
+  second: Sketch,
+  era: Era,
+  choices: Policy,
+) {
+  steps = first.steps.first_items(2) + second.steps.first_items(2)
+  (before, after) = (Model(first, era), Model(Sketch { ..first, steps }, era))
+  (zone, revised, policy) = (before.zone(), after.zone(), after.policy(choices))
+  for instant in before.instants(era) {
+    (saved, face) = (ZonedTime.at(zone, moment(instant)), before.face(instant))
+    own = ZonedTime.parse(saved.text(), [zone, revised], policy)
+    expect own.resolved.time == saved and not own.has_offset_changed()
+
+    still_holds = after.face(instant) == face
+    expect outcome_of(() => read_back(saved, revised, policy).resolved)
+      == if still_holds { after.arrive(instant, face, :kept) } else { after.resolve(face, policy) }
+
+    parsed = read_back(saved, revised, policy) catch _ { continue }
+    expect parsed.has_offset_changed() != still_holds
+    expect parsed.written_offset == before.offset(instant) * 1h
   }
 }
 
