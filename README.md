@@ -35,7 +35,7 @@ fn main() {
 }
 ```
 
-demo/main.stet is a longer program, which also revises a table and follows a schedule. `stet run demo/main.stet` runs it.
+demo/main.stet is a longer program, which also revises a table, reads saved times back and follows a schedule. `stet run demo/main.stet` runs it.
 
 ## The calls
 An *instant* is a `Moment`. A `Reading` is the date and time on a clock face, to the microsecond. A `ZonedTime` has a `zone`, an `instant` and its `reading`.
@@ -68,6 +68,34 @@ When `round_clock` lands on a repeated reading, `:with_offset(time.offset())` ke
 `revise` keeps the reading that a time shows. If a policy moved your 02:30 to 03:30, and a revision should bring it back, resolve its `wanted` in the new zone.
 
 A yearly change's day is `:fixed(21)`, `:nth(2, :sunday)`, `:last(:sunday)` or `:on_or_after(23, :friday)`. Its time is on the wall clock before the change, unless it says `clock: :utc`. Make each zone once and keep it, since that works out 400 years of its rule. Copies are cheap.
+
+## Reading a time back
+Save a time as it prints, and `ZonedTime.parse` reads it back, in the first of your zones that has exactly its name. If the table has been revised since, the time keeps its reading and takes the offset that the zone now has for it. This goes on from the program above:
+
+```stet
+saved = "2027-12-01T09:00-04:00[New_York]"  // This New_York is at -05:00 in December.
+parsed = ZonedTime.parse(saved, [Zone.utc(), new_york], policy)
+Console.print("{parsed.resolved.time}")  // 2027-12-01T09:00-05:00[New_York]
+
+if parsed.has_offset_changed() {
+  Console.print("Warn callers abroad: its offset was {parsed.written_offset / 1m} minutes")  // -240
+}
+
+if parsed.resolved.how is :skipped(_) {
+  Console.print("Warn everyone: there's no {parsed.resolved.wanted} any more")
+}
+```
+
+| If the zone | The time is | `resolved.how` | `has_offset_changed()` |
+|-|-|-|-|
+| Shows the reading with the written offset, even in a repeated hour | The one that was written | `:kept` | false |
+| Shows it once, with another offset | That one | `:unique` | true |
+| Repeats it, but never with the written offset | The one that the policy names | `:repeated(choice)` | true |
+| Skips it | The one that the policy names, at another reading | `:skipped(choice)` | true |
+
+The policy is only used in the last two rows, where the call can fail with `Rejected` or `OutOfRange`, as `resolve` does. Otherwise it fails only with a `ParseError`, which is `:badly_formed` or `:unknown_zone(name)`.
+
+The text is a reading, an offset and a name in brackets, with nothing around them. The offset is `+HH:MM` or `-HH:MM`, and like a reading it may go on with seconds and up to six digits of a fraction. `Z` isn't accepted.
 
 ## Repeating schedules
 Adding a span again and again drifts: a daily 02:30 stays at 03:30 after the clocks go forward. A `Schedule` works each entry out from its plan, so it doesn't. This goes on from the program above, with `Plan` and `Schedule` imported too, and `import time { Date, TimeOfDay }`:
@@ -123,7 +151,6 @@ These hold for every table, rule, time, plan and policy. They rely on the claims
 - No index or sum can fail, and making a zone always ends. Making a zone, locating, resolving, converting, arithmetic on times, rounding, revising and finding a day never panic.
 
 ## What's checked at run time
-- In `Reading.parse`, that a fraction of a second can't carry a reading past the calendar's end.
 - That a rounding step is positive, and that a month, week, day, year or `micros` which you give is in its range. Your call panics if it isn't, so test outside input first, as with `Step.of(step)`. A plan's pattern and count need no such test, since a bad one is refused.
 - That a `Resolved` which you build or edit yourself shows its `wanted` reading unless that was skipped.
 

@@ -2,8 +2,8 @@
 
 import time { Date, TimeOfDay }
 import wallclock {
-  Change, Day, Entry, Plan, Policy, Reading, Schedule, Span, YearlyChange, YearlyRule, Zone,
-  ZoneTable, ZonedTime,
+  Change, Day, Entry, ParseError, Plan, Policy, Reading, Schedule, Span, YearlyChange, YearlyRule,
+  Zone, ZoneTable, ZonedTime,
 }
 
 // With `:reject`, a call would fail instead, so that a person could be asked.
@@ -50,16 +50,30 @@ fn show_alarm(new_york: Zone, wanted: Reading) {
   Console.print("{wanted} {verdict}, so the alarm rings at {alarm.time}")
 }
 
-fn show_revision(new_york: Zone) {
+fn revised_table() -> ZoneTable {
   var source = new_york_table()
   source.changes.push(Change { at: instant("2027-03-14T07:00:00Z"), offset: -4h })
   source.rule = none
-  revised = Zone(source)
+  source
+}
 
+fn show_revision(new_york: Zone, revised: Zone) {
   booked = ZonedTime.resolve(new_york, reading("2027-12-01T09:00"), policy).time
   Console.print("Summer time becomes permanent. Booked for {booked}:")
   Console.print("  a launch is now at {booked.revise(revised, :instant).time}")
   Console.print("  the dentist is at  {booked.revise(revised, :reading(policy)).time}")
+}
+
+fn show_saved(text: Str, zones: [Zone]) {
+  Console.print("On file: {text}")
+  parsed = ZonedTime.parse(text, zones, policy) catch ParseError(reason) {
+    Console.print("  can't be read back: {reason}")
+    return
+  }
+
+  Console.print("  is at {parsed.resolved.time}")
+  if parsed.resolved.how is :skipped(_) { Console.print("  since its reading is now skipped") }
+  if parsed.has_offset_changed() { Console.print("  so warn whoever is calling in from abroad") }
 }
 
 fn show_schedule(new_york: Zone) {
@@ -95,6 +109,12 @@ fn main() {
   show_arithmetic(new_york)
   show_alarm(new_york, reading("2027-03-14T02:30"))
   show_alarm(new_york, reading("2027-11-07T01:30"))
-  show_revision(new_york)
+
+  revised = Zone(revised_table())
+  show_revision(new_york, revised)
+  show_saved("2027-07-01T09:00-04:00[America/New_York]", [revised])
+  show_saved("2027-12-01T09:00-05:00[America/New_York]", [revised])
+  show_saved("2027-12-01T09:00+01:00[Europe/Paris]", [revised])
+
   show_schedule(new_york)
 }

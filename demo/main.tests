@@ -15,6 +15,13 @@ test "the demo tells its story" {
     Summer time becomes permanent. Booked for 2027-12-01T09:00-05:00[America/New_York]:
       a launch is now at 2027-12-01T10:00-04:00[America/New_York]
       the dentist is at  2027-12-01T09:00-04:00[America/New_York]
+    On file: 2027-07-01T09:00-04:00[America/New_York]
+      is at 2027-07-01T09:00-04:00[America/New_York]
+    On file: 2027-12-01T09:00-05:00[America/New_York]
+      is at 2027-12-01T09:00-04:00[America/New_York]
+      so warn whoever is calling in from abroad
+    On file: 2027-12-01T09:00+01:00[Europe/Paris]
+      can't be read back: no zone is named "Europe/Paris"
     A backup runs every night at 02:30:
       number 1 wants 2027-03-13T02:30, and runs at 2027-03-13T02:30-05:00[America/New_York]
       number 2 wants 2027-03-14T02:30, and runs at 2027-03-14T03:30-04:00[America/New_York]
