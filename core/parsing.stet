@@ -28,6 +28,39 @@ pub fn Parsed.has_offset_changed(self) -> Bool {
 // if the zone skips or repeats that reading.
 pub fn ZonedTime.parse(text: Str, zones: [Zone], policy: Policy) -> Parsed
     fails ParseError | Rejected | OutOfRange {
+  claim (fails ParseError.badly_formed) == (Written.parse(text) is none)
+  claim if Written.parse(text) is some(written) {
+    if zones.find_where(zone => zone.name() == written.name) is some(index) {
+      spec zone = zones[index]
+      (fails Rejected) == (not written.holds_in(zone) and policy.rejects(zone, written.reading))
+        and (fails OutOfRange) == policy.leaves_calendar(zone, written.reading)
+        and (if fails Rejected(rejected) { rejected.describes(zone, written.reading) })
+        and not (fails ParseError)
+        and if succeeds { result.follows(written, zone, policy) }
+    } else {
+      fails ParseError.unknown_zone(name) and name == written.name
+    }
+  }
+
+  // An appointment is never lost to a revision, unless the caller asked for that.
+  claim if Written.parse(text) is some(written)
+      and zones.any(zone => zone.name() == written.name)
+      and policy.always_chooses()
+      and not is_near_an_end(written.reading, days: 2) {
+    succeeds
+  }
+
+  // An appointment never shows another time, or moves to another instant, unless the caller is
+  // told.
+  claim if succeeds and Written.parse(text) is some(written) {
+    (result.resolved.time.reading == written.reading or result.resolved.how is :skipped(_))
+      and (result.resolved.time.instant.micros() == written.instant()
+        or result.has_offset_changed())
+  }
+
+  claim never panics
+  claim terminates
+
   written = Written.parse(text) else fail ParseError.badly_formed
   zone = zones.first_where(zone => zone.name() == written.name)
     else fail ParseError.unknown_zone(written.name)
@@ -55,4 +88,26 @@ fn Written.resolve(self, zone: Zone, policy: Policy) -> Resolved fails Rejected 
   instant = instant_with(@reading, @offset)
   if zone.offset_at(instant) != @offset { return ZonedTime.resolve(zone, @reading, policy) }
   Resolved { time: ZonedTime.at(zone, instant), wanted: @reading, how: :kept }
+}
+
+spec fn Written.instant(self) -> Int { @reading.micros - @offset.micros() }
+
+// Whether the zone shows the written reading with the written offset.
+spec fn Written.holds_in(self, zone: Zone) -> Bool {
+  zone.timeline.face_of(@instant()) == @reading.micros
+}
+
+// Whether the written time was kept because it still holds, or else the policy was obeyed, and the
+// result says which.
+spec fn Parsed.follows(self, written: Written, zone: Zone, policy: Policy) -> Bool {
+  @written_offset == written.offset
+    and @resolved.wanted == written.reading
+    and @has_offset_changed() != written.holds_in(zone)
+    and if written.holds_in(zone) {
+      @resolved.how is :kept
+        and @resolved.time.instant.micros() == written.instant()
+        and identical(@resolved.time.zone, zone)
+    } else {
+      @resolved.obeys(zone, policy)
+    }
 }
