@@ -46,6 +46,7 @@ An *instant* is a `Moment`. A `Reading` is the date and time on a clock face, to
 | Make a reading | `Reading(date, time_of_day)` or `Reading.parse(text)` |
 | Ask whether a reading happens once, more than once or never | `zone.locate(reading)` |
 | Make a time | `ZonedTime.at(zone, instant)` or `ZonedTime.resolve(zone, reading, policy)` |
+| Read a printed time back | `ZonedTime.parse(text, zones, policy)`, which has a section below |
 | Convert it | `in_zone(zone)` |
 | Work in elapsed time | `plus_elapsed(duration)`, `minus_elapsed(duration)`, `elapsed_until(other)` |
 | Work in clock-face time | `plus_clock(span, policy)`, `minus_clock(span, policy)`, `clock_until(other)` |
@@ -53,7 +54,7 @@ An *instant* is a `Moment`. A `Reading` is the date and time on a clock face, to
 | Find a local day's `start`, `end` and `length()` | `Day.on(zone, date)` or `Day.containing(time)` |
 | Follow a revised table | `revise(new_zone, :instant)` or `revise(new_zone, :reading(policy))` |
 
-Each of these that takes a policy returns a `Resolved`, with the `time`, the `wanted` reading, and `how` it was resolved: `:unique`, `:skipped(choice)`, `:repeated(choice)`, or `:kept` if the instant was left alone. A call fails with `OutOfRange` if its reading would be outside the years 0 to 9999.
+Each of these that takes a policy returns a `Resolved`, or for `parse` a result that holds one, with the `time`, the `wanted` reading, and `how` it was resolved: `:unique`, `:skipped(choice)`, `:repeated(choice)`, or `:kept` if the instant was left alone. A call fails with `OutOfRange` if its reading would be outside the years 0 to 9999.
 
 | Choice | `skipped`: 02:30, when 02:00 jumps to 03:00 | `repeated` |
 |-|-|-|
@@ -135,13 +136,16 @@ These hold for every table, rule, time, plan and policy. They rely on the claims
 - A zone's offset at any instant is that of the latest change that its table or its yearly rule has made. A table is refused exactly when it breaks one of the limits in NOTES.md, and the error names a fault that it has.
 - Converting between zones never changes the instant, and fails exactly when the reading is out of range.
 - `locate` gives exactly the instants that show a reading, or else the jump that skipped it.
-- A skipped or repeated reading gets the instant that the policy names, and the result says so. Under a policy, a time is kept as it is exactly when its reading and that reading's instants haven't changed. A result's `time` shows `wanted` unless that was skipped.
+- A skipped or repeated reading gets the instant that the policy names, and the result says so. When you move or revise a time under a policy, it's kept as it is exactly when its reading and that reading's instants haven't changed. A result's `time` shows `wanted` unless that was skipped.
 - Every `ZonedTime` call that takes a policy fails with `Rejected` exactly when it has a reading to resolve and the policy rejects that. The failure holds that reading and just what `locate` says of it.
-- Otherwise such a call fails only with `OutOfRange`, exactly when the wanted reading, or the time that the policy names for it, is outside the calendar. A span whose years and months leave the calendar counts as that too.
+- Otherwise, apart from a `ParseError`, such a call fails only with `OutOfRange`, exactly when the wanted reading, or the time that the policy names for it, is outside the calendar. A span whose years and months leave the calendar counts as that too.
 - Each day ends where the next begins, no instant is in two days, and `Day.containing` finds the one that has a time. It fails exactly when the last day of 9999 has ended.
 - Elapsed arithmetic moves the instant by exactly that much, and clock-face arithmetic aims at the reading that's exactly that many years, months, days and microseconds away. `elapsed_until` gives the amount that leads to the other time's instant. `clock_until` gives the amount that leads to its reading on the first time's clock, which doesn't say which half of a repeated hour it's in. None of those fails for any reason but the ones above, or a time that's out of range.
 - A revision keeps the instant if you ask for that. If you ask for the reading, it keeps that, reports it as skipped, or fails as above.
 - Rounding picks the closest round value in the direction that you asked for. `round_clock` then resolves it by the policy. The other two fail exactly when the time has no day, or the rounded time is out of range.
+- Printing any time and reading it back with its own zone gives an equal time, whose offset hasn't changed, under any policy.
+- Well-formed text is read in the first zone that has its name, or refused with that name if none does. You get the written time if the zone shows it, and otherwise its reading is resolved by the policy. The result has the written offset, and says that it changed exactly when the zone doesn't show the written time. For text that no time prints as, whether it's well formed and what its parts are is only tested.
+- No text makes `ZonedTime.parse` panic or run forever.
 - A reading has the date and the time of day that it was made from.
 - A schedule wants just its plan's times on its pattern's dates, from the first date until the plan or the calendar ends, and numbers those from 1 in order. A number has the same wanted reading in any zone, under any policy, and whatever is cancelled. Revising a schedule changes only its zone.
 - A window lists every entry that's due in it and isn't cancelled, once, by due instant and then by number, and nothing else. Next and previous list just those at the nearest due instant strictly after or before yours, and are empty only if there's none.
@@ -155,7 +159,7 @@ These hold for every table, rule, time, plan and policy. They rely on the claims
 - That a `Resolved` which you build or edit yourself shows its `wanted` reading unless that was skipped.
 
 ## What's only tested
-- All text: parsing and printing readings, their JSON, printing times, and the wording of failures. Parsing a reading and printing a time are compared with another implementation.
+- The form of all text: how readings and times print, which other spellings are accepted and what they mean, a reading's JSON, and the wording of failures. Parsing a reading and printing a time are compared with another implementation.
 - That two times are equal only if their zones are.
 - That a schedule answers quickly thousands of years after its first date. Next and previous do take longer for each cancelled date that they pass over.
-- That the claims mean what people mean. Every IANA zone's table, and five real rules, are compared with another implementation. Resolving, clock-face arithmetic, revising, rounding and days are also compared with a model that tries every hour, in generated zones and at both ends of the calendar. In such zones, schedules are compared with a model that walks through the calendar a day at a time.
+- That the claims mean what people mean. Every IANA zone's table, and five real rules, are compared with another implementation. Resolving, clock-face arithmetic, revising, reading back, rounding and days are also compared with a model that tries every hour, in generated zones and at both ends of the calendar. In such zones, schedules are compared with a model that walks through the calendar a day at a time.

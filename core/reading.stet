@@ -2,6 +2,8 @@
 
 import time { Date, TimeOfDay }
 
+part reading_lemmas
+
 pub const micros_per_day = 86_400_000_000
 
 // The first and last microseconds of the years 0 to 9999, which are the years of a Date.
@@ -151,7 +153,11 @@ pub fn Reading.parse(text: Str) -> Reading? {
 }
 
 pub Reading is Shown {
-  fn text(self) -> Text { "{@date()}T{clock_text(@micros.floor_mod(micros_per_day))}" }
+  fn text(self) -> Text {
+    claim result == @spelling()
+
+    "{@date()}T{clock_text(@micros.floor_mod(micros_per_day))}"
+  }
 }
 
 pub Reading is FromText {
@@ -161,6 +167,7 @@ pub Reading is FromText {
 // Writes less than a day as HH:MM, followed by the seconds and their fraction if it has any.
 pub fn clock_text(micros: Int) -> Text {
   require 0 <= micros < micros_per_day
+  claim result == clock_spelling(micros)
 
   seconds = micros / 1_000_000
   fraction = micros % 1_000_000

@@ -2,11 +2,12 @@
 
 import ./days { Day }
 import ./reading {
-  OutOfRange, Reading, Span, clock_text, first_micros, last_micros, micros_per_day, parse_clock,
+  OutOfRange, Reading, Span, clock_comes_back, clock_has_no_sign_or_bracket, clock_spelling,
+  clock_text, first_micros, last_micros, micros_per_day, parse_clock, reading_comes_back,
 }
 import ./zones { Gap, Zone, moment }
 
-part resolving, moving, rounding, parsing
+part resolving, moving, rounding, parsing, parsing_lemmas
 
 pub type ZonedTime {
   pub readonly zone: Zone,
@@ -84,6 +85,8 @@ pub fn ZonedTime.elapsed_until(self, other: ZonedTime) -> Duration {
 // Prints as 2027-03-14T09:00-04:00[New_York].
 pub ZonedTime is Shown {
   fn text(self) -> Text {
+    claim result == @spelling()
+
     sign = if @offset() < 0s { "-" } else { "+" }
     "{@reading}{sign}{clock_text(@offset().abs().micros())}[{@zone.name()}]"
   }
