@@ -37,6 +37,9 @@ proof fn parts_come_back(text: Str, saved: ZonedTime) {
   clock_has_no_sign_or_bracket(distance)
   reading_comes_back(text[..face.size], saved.reading)
   clock_comes_back(text[face.size + 1..before_name.size], distance)
+
+  // Whatever the name holds, the first bracket is the printed one, and so is the last sign before
+  // it.
   cut_join(before_name, '[', saved.zone.name() + "]")
   prove before_name.find_last_where(byte => signs.has(byte)) == face.size
 }

@@ -48,16 +48,11 @@ proof fn fraction_comes_back(fraction: Int) {
   spec text = zero_padded(fraction, 6)
   claim text.size == 6 and every byte in text { byte is '0'..='9' }
   claim text.pad_end(6, '0') == text and value_of_digits(text, 10) == fraction
-
-  number_reads_back(fraction, 6)
 }
 
 pub proof fn clock_has_no_sign_or_bracket(micros: Int) {
   require 0 <= micros < micros_per_day
   claim every byte in clock_spelling(micros) { byte is '0'..='9' | ':' | '.' }
-
-  whole_comes_back(micros / 1_000_000, micros % 1_000_000 != 0)
-  fraction_comes_back(micros % 1_000_000)
 }
 
 pub proof fn clock_comes_back(text: Str, micros: Int) {
@@ -79,7 +74,8 @@ pub proof fn reading_comes_back(text: Str, reading: Reading) {
   spec date = time.date_text(reading.date())
   time.date_text_round_trip(reading.date(), date)
   prove every byte in date { byte is '0'..='9' | '-' }
-  clock_has_no_sign_or_bracket(micros)
+
+  // So the text is cut just after its date.
   cut_join(date, 'T', clock_spelling(micros))
   clock_comes_back(text[11..], micros)
 }
