@@ -132,27 +132,47 @@ for entry in Schedule(new_york, plan, policy).due_between(start.instant, start.i
 An `Entry` has its `number`, its `wanted` reading, the instant when it's `due`, and the `outcome` of resolving that reading. One that can't be resolved is still listed, and is due at the jump that skipped its reading, or the first instant that shows it. Entries come by due instant and then by number. Several can be due together, so next and previous return lists too, which are empty if there's none.
 
 ## What's proved
-These hold for every table, rule, time, plan and policy. They rely on the claims of Stet's `time` module.
-- A zone's offset at any instant is that of the latest change that its table or its yearly rule has made. A table is refused exactly when it breaks one of the limits in NOTES.md, and the error names a fault that it has.
-- Converting between zones never changes the instant, and fails exactly when the reading is out of range.
+These hold for every table, rule, time, plan and policy that you can build. They rely on the claims of Stet's standard library. *Out of range* means outside the years 0 to 9999.
+
+**Zones and readings**
+- A zone's offset at any instant is that of the latest change that its table or its yearly rule has made. NOTES.md says when a rule takes over from a table.
+- A table is refused exactly when it breaks one of the limits in NOTES.md, and the error names a fault that it has.
+- Converting between zones never changes the instant, and fails exactly when the new reading is out of range.
 - `locate` gives exactly the instants that show a reading, or else the jump that skipped it.
-- A skipped or repeated reading gets the instant that the policy names, and the result says so. When you move or revise a time under a policy, it's kept as it is exactly when its reading and that reading's instants haven't changed. A result's `time` shows `wanted` unless that was skipped.
-- Every `ZonedTime` call that takes a policy fails with `Rejected` exactly when it has a reading to resolve and the policy rejects that. The failure holds that reading and just what `locate` says of it.
-- Otherwise, apart from a `ParseError`, such a call fails only with `OutOfRange`, exactly when the wanted reading, or the time that the policy names for it, is outside the calendar. A span whose years and months leave the calendar counts as that too.
-- Each day ends where the next begins, no instant is in two days, and `Day.containing` finds the one that has a time. It fails exactly when the last day of 9999 has ended.
-- Elapsed arithmetic moves the instant by exactly that much, and clock-face arithmetic aims at the reading that's exactly that many years, months, days and microseconds away. `elapsed_until` gives the amount that leads to the other time's instant. `clock_until` gives the amount that leads to its reading on the first time's clock, which doesn't say which half of a repeated hour it's in. None of those fails for any reason but the ones above, or a time that's out of range.
-- A revision keeps the instant if you ask for that. If you ask for the reading, it keeps that, reports it as skipped, or fails as above.
-- Rounding picks the closest round value in the direction that you asked for. `round_clock` then resolves it by the policy. The other two fail exactly when the time has no day, or the rounded time is out of range.
-- Printing any time and reading it back with its own zone gives an equal time, whose offset hasn't changed, under any policy.
-- Well-formed text is read in the first zone that has its name, or refused with that name if none does. You get the written time if the zone shows it, and otherwise its reading is resolved by the policy. The result has the written offset, and says that it changed exactly when the zone doesn't show the written time. For text that no time prints as, whether it's well formed and what its parts are is only tested.
-- No text makes `ZonedTime.parse` panic or run forever.
 - A reading has the date and the time of day that it was made from.
-- A schedule wants just its plan's times on its pattern's dates, from the first date until the plan or the calendar ends, and numbers those from 1 in order. A number has the same wanted reading in any zone, under any policy, and whatever is cancelled. Revising a schedule changes only its zone.
-- A window lists every entry that's due in it and isn't cancelled, once, by due instant and then by number, and nothing else. Next and previous list just those at the nearest due instant strictly after or before yours, and are empty only if there's none.
-- An entry's outcome is just what resolving its reading gives. It's due at the resolved instant, or if that failed, at the jump or the first instant that shows the reading. No window has the same wanted reading twice.
-- A plan is refused exactly when it has an N or a count below 1, a day or a week out of range, no times, no weekdays, or a last date before its first. The error names a fault that it has.
-- No call on a schedule panics, and each one ends.
-- No index or sum can fail, and making a zone always ends. Making a zone, locating, resolving, converting, arithmetic on times, rounding, revising and finding a day never panic.
+
+**Calls on a `ZonedTime` that take a policy**
+- A skipped or repeated reading gets the instant that the policy names, and the result says so. The result's `time` shows `wanted` unless that was skipped.
+- A call with nothing to change doesn't use the policy, and says `:kept`. Arithmetic, rounding and revising do that exactly when the wanted reading is the time's own, and still happens at the same instants.
+- A call fails with `Rejected` exactly when it uses the policy and the policy rejects the reading. The failure holds that reading and what `locate` says of it.
+- It fails with `OutOfRange` exactly when the wanted reading, or the time that the policy names for it, is out of range, or a span's years and months alone would take it there. The only other failure is a `ParseError`.
+
+**Arithmetic, days, rounding and revising**
+- Elapsed arithmetic moves the instant by exactly that much, and fails only if the answer is out of range.
+- Clock-face arithmetic moves the reading by the span's years and months, and then by its days and time, and resolves that. A day that the new month lacks becomes its last, so a month after January 31 is the end of February. The result doesn't report that.
+- `elapsed_until` gives the amount that leads to the other time's instant. `clock_until` gives the amount that leads to its reading on the first time's clock, and fails only if that's out of range. Adding that amount may land in the other half of a repeated hour.
+- Each day ends where the next begins, and no instant is in two days. `Day.containing` finds a time's day, and fails exactly when the last day of 9999 has ended.
+- `round_clock` picks the closest round reading in your direction, counting steps from midnight, and resolves it. The direction is only the reading's: near a change, the policy can make `:up` give an earlier instant, or `:down` a later one.
+- `round_elapsed` and `round_to_day` pick the closest round instant in your direction, counting elapsed time from the day's start. After a change, that may not look round on the clock. They fail exactly when `Day.containing` does, or the answer is out of range.
+- A revision that's asked to keep the instant does so, and fails only if the new reading is out of range. One that's asked to keep the reading does so, reports it as skipped, or fails as above.
+
+**Reading a time back**
+- Printing any time and reading it back gives an equal time, whose offset hasn't changed, under any policy. Its own zone has to be the first in your list with that name.
+- Text is read in the first zone that has its name, or refused with that name if none does.
+- You get the written time if the zone still shows it. Otherwise its reading is resolved by the policy, and exactly then the result says that the offset changed. It has the written offset either way.
+- Splitting text into its reading, offset and name is proved for text that a time prints as. For other text, such as what you write by hand, splitting it or refusing it as badly formed is only tested.
+
+**Schedules**
+- A schedule wants just its plan's times on its pattern's dates, from the first date until the plan or the calendar ends, and numbers those from 1 in order.
+- A number has the same wanted reading in any zone, under any policy, and whatever is cancelled. Revising a schedule changes only its zone.
+- A window lists every entry that's due in it and isn't cancelled, by due instant and then by number, and nothing else. It never has the same wanted reading twice.
+- Next and previous list just the entries at the nearest due instant strictly after or before yours, and are empty only if there's none.
+- An entry's outcome is just what resolving its reading gives. It's due at the resolved instant, or if that failed, at the jump or the first instant that shows the reading.
+- A plan is refused exactly when it has an N or a count below 1, a day or a week outside its limits, no times, no weekdays, or a last date before its first. The error names a fault that it has.
+
+**Crashes**
+- Making a zone, locating, resolving, converting, arithmetic on times, rounding, revising, finding a day, reading any text back and the calls on a schedule never panic. No index or sum in the package can fail. But an argument such as a step of zero or a month of 13 does panic, as the next section says.
+- Making a zone, reading any text back and the calls on a schedule always end.
 
 ## What's checked at run time
 - That a rounding step is positive, and that a month, week, day, year or `micros` which you give is in its range. Your call panics if it isn't, so test outside input first, as with `Step.of(step)`. A plan's pattern and count need no such test, since a bad one is refused.
