@@ -1,7 +1,7 @@
 // Makes zones as a program does that loads them from a file, with numbers that it hasn't checked.
 
 import time
-import wallclock { DayRule, YearlyChange, YearlyRule, Zone, ZoneTable, ZonedTime }
+import wallclock { Change, DayRule, Weekday, YearlyChange, YearlyRule, Zone, ZoneTable, ZonedTime }
 
 fn instant(text: Str) -> Moment { time.parse(text) else panic("not a timestamp: {text}") }
 
@@ -70,4 +70,107 @@ test "a rule may have a month, a week and a day that are at their limits" {
   (forward, back) = (instant("2027-01-24T07:00:00Z"), instant("2027-12-31T06:00:00Z"))
   expect zone.offset_at(forward - 1us) == -5h and zone.offset_at(forward) == -4h
   expect zone.offset_at(back - 1us) == -4h and zone.offset_at(back) == -5h
+}
+
+// Every number in a table, with a usual value and its limits. Times are in seconds.
+table Field     | usual: Int | least: Int      | most: Int {
+  first_offset  | -18_000    | -86_399         | 86_399
+  listed_at     | 0          | Int.min_value() | Int.max_value()
+  listed_offset | -14_400    | -86_399         | 86_399
+  first_year    | 2007       | 0               | 9999
+  month         | 3          | 1               | 12
+  day           | 30         | 1               | 31
+  week          | 2          | 1               | 4
+  yearly_at     | 7200       | -604_800        | 604_800
+  yearly_offset | -14_400    | -86_399         | 86_399
+}
+
+type Nudge = Int where -3 <= it <= 3
+type Slip = near_least(Nudge) | near_most(Nudge) | anything(Int)
+type Slips = List<(Field, Slip)> where it.size <= 4
+type DayKind = fixed | nth | last | on_or_after
+
+// A table as a file has it, with a few of its numbers mistyped.
+data Typed { slips: Slips, kind: DayKind, weekday: Weekday, is_listed_first: Bool }
+
+fn Typed.number(self, field: Field) -> Int {
+  (_, slip) = @slips.first_where(((slipped, _)) => slipped == field) else return field.usual
+  match slip {
+    :near_least(nudge) => field.least.saturating_add(nudge)
+    :near_most(nudge) => field.most.saturating_add(nudge)
+    :anything(number) => number
+  }
+}
+
+fn Typed.load(self) -> ZoneTable {
+  day: DayRule = match @kind {
+    :fixed => :fixed(@number(:day))
+    :nth => :nth(@number(:week), @weekday)
+    :last => :last(@weekday)
+    :on_or_after => :on_or_after(@number(:day), @weekday)
+  }
+
+  month = @number(:month)
+  change = YearlyChange {
+    month,
+    day,
+    at: @number(:yearly_at) * 1s,
+    offset: @number(:yearly_offset) * 1s,
+  }
+
+  // This one is half a year away, so the two never collide.
+  other = YearlyChange {
+    month: (month.floor_mod(12) + 5) % 12 + 1,
+    day: :fixed(1),
+    at: 0s,
+    offset: 0s,
+  }
+
+  ZoneTable {
+    name: "",
+    first_offset: @number(:first_offset) * 1s,
+    changes: [
+      Change {
+        at: Moment.epoch() + @number(:listed_at) * 1s,
+        offset: @number(:listed_offset) * 1s,
+      },
+    ],
+    rule: YearlyRule {
+      changes: if @is_listed_first { [change, other] } else { [other, change] },
+      first_year: @number(:first_year),
+    },
+  }
+}
+
+// How the table would be refused for this field, if it's at fault.
+fn Typed.fault(self, field: Field) -> Text? {
+  number = @number(field)
+  is_outside = number < field.least or number > field.most
+  too_large = "the offset {number * 1s} is 24 hours or more from UTC"
+  match field {
+    :first_offset | :listed_offset if is_outside => too_large
+    :yearly_offset if is_outside => in_rule(too_large)
+    :yearly_at if is_outside =>
+      in_rule("the time {number * 1s} is more than a week from its day's midnight")
+    :first_year if is_outside => in_rule("the first year {number} isn't from 0 to 9999")
+    :month if is_outside => in_rule("the month {number} isn't from 1 to 12")
+    :week if is_outside and @kind is :nth => in_rule("the week {number} isn't from 1 to 4")
+    :day if @kind is :fixed | :on_or_after => {
+      month = try time.Month.of(@number(:month))
+      if 1 <= number <= time.days_in_month(2027, month) { return none }
+      in_rule("{time.month_names[month - 1]} doesn't have a day {number} every year")
+    }
+    else => none
+  }
+}
+
+test "whatever its numbers, a table is accepted or else refused for a fault that it has" (
+  typed: Typed,
+) {
+  faults = Field.all.filter_map(field => typed.fault(field))
+  if refusal(typed.load()) is some(reason) {
+    expect faults.has(reason)
+  } else {
+    expect faults == []
+  }
 }
