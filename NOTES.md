@@ -32,6 +32,8 @@
 14. A time that's read back keeps its written reading, unless the result says that the reading is now
     skipped. If it isn't at the instant that was written, the result says that the offset changed.
 15. No text makes reading a time back crash.
+16. No number in a zone's table or its yearly rule crashes my program. A table is refused exactly when
+    it breaks a limit, and the failure names a fault that it has.
 
 ## Other rules
 - An offset is less than 24 hours from UTC. There are no leap seconds.
@@ -41,6 +43,9 @@
 - A yearly change's usual time is read by the offset of the rule's own previous change, and that decides
   whether it's after the table. The first one that's made goes by the wall clock as the table left it,
   but keeps its usual time if it then wouldn't be between the table's last change and the rule's next.
+- A rule's months are from 1 to 12, its weeks from 1 to 4, and its `first_year` from 0 to 9999, even if
+  it has no changes. A refusal for one of those, or for a day, gives the number.
+- A table with several faults is refused for one of them.
 - A rule is refused if it names a day that some years lack, if a time is more than a week from its
   midnight, or if its changes coincide or swap places in any year. POSIX TZ strings write all-year
   summer time as two changes that coincide (`EST5EDT,0/0,J365/25`), so give such a zone no rule.

@@ -136,7 +136,7 @@ These hold for every table, rule, time, plan and policy that you can build. They
 
 **Zones and readings**
 - A zone's offset at any instant is that of the latest change that its table or its yearly rule has made. NOTES.md says when a rule takes over from a table.
-- A table is refused exactly when it breaks one of the limits in NOTES.md, and the error names a fault that it has.
+- A table is refused exactly when it breaks one of the limits in NOTES.md, and the error names a fault that it has. For a month, a day, a week or a first year, it gives the number.
 - Converting between zones never changes the instant, and fails exactly when the new reading is out of range.
 - `locate` gives exactly the instants that show a reading, or else the jump that skipped it.
 - A reading has the date and the time of day that it was made from.
@@ -171,15 +171,16 @@ These hold for every table, rule, time, plan and policy that you can build. They
 - A plan is refused exactly when it has an N or a count below 1, a day or a week outside its limits, no times, no weekdays, or a last date before its first. The error names a fault that it has.
 
 **Crashes**
-- Making a zone, locating, resolving, converting, arithmetic on times, rounding, revising, finding a day, reading any text back and the calls on a schedule never panic. No index or sum in the package can fail. But an argument such as a step of zero or a month of 13 does panic, as the next section says.
+- Making a zone, locating, resolving, converting, arithmetic on times, rounding, revising, finding a day, reading any text back and the calls on a schedule never panic. No index or sum in the package can fail. But an argument such as a step of zero does panic, as the next section says.
 - Making a zone, reading any text back and the calls on a schedule always end.
 
 ## What's checked at run time
-- That a rounding step is positive, and that a month, week, day, year or `micros` which you give is in its range. Your call panics if it isn't, so test outside input first, as with `Step.of(step)`. A plan's pattern and count need no such test, since a bad one is refused.
+- That a rounding step is positive, and that each number which you put in a `Date`, a `TimeOfDay` or a `Reading` is in its range. Your call panics if it isn't, so test outside input first, as with `Step.of(step)`. A zone's table, its yearly rule, and a plan's pattern and count need no such test, since a bad one is refused.
 - That a `Resolved` which you build or edit yourself shows its `wanted` reading unless that was skipped.
 
 ## What's only tested
 - The form of all text: how readings and times print, which other spellings are accepted and what they mean, a reading's JSON, and the wording of failures. Parsing a reading and printing a time are compared with another implementation.
+- That filling in a table never panics, whatever its numbers. Making a zone from it is proved not to.
 - That two times are equal only if their zones are.
 - That a schedule answers quickly thousands of years after its first date. Next and previous do take longer for each cancelled date that they pass over.
 - That the claims mean what people mean. Every IANA zone's table, and five real rules, are compared with another implementation. Resolving, clock-face arithmetic, revising, reading back, rounding and days are also compared with a model that tries every hour, in generated zones and at both ends of the calendar. In such zones, schedules are compared with a model that walks through the calendar a day at a time.

@@ -8,7 +8,7 @@ part patterns_meaning, patterns_lemmas
 // Each begins with its N, as in "every N days". Weeks begin on Monday.
 pub type Pattern = days(Int) | weeks(Int, List<Weekday>) | months(Int, MonthDay)
 
-// These hold plain Ints, unlike a DayRule, so that a bad one is refused and doesn't panic.
+// These hold plain Ints, so that a bad one is refused and doesn't panic.
 pub type MonthDay =
   // From 1 to 31. A month that lacks this day uses its last.
   | fixed(Int)

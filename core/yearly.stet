@@ -12,11 +12,13 @@ pub type Weekday = monday | tuesday | wednesday | thursday | friday | saturday |
 pub type Week = Int where 1 <= it <= 4
 
 pub type DayRule =
-  | fixed(time.Day)
-  | nth(Week, Weekday)
+  // A day that the month has every year.
+  | fixed(Int)
+  // From 1 to 4. For a fifth, use `last`.
+  | nth(Int, Weekday)
   | last(Weekday)
-  // This may fall in the next month.
-  | on_or_after(time.Day, Weekday)
+  // The day is as for `fixed`. The weekday may fall in the next month.
+  | on_or_after(Int, Weekday)
 
 // The clock that a yearly change is timed by. `wall` is the zone's own, as the rule's previous
 // change left it, or for the rule's first change, as the table did.
@@ -25,7 +27,7 @@ pub type RuleClock = wall | utc
 // `at` counts from the day's midnight. It may be negative or over 24h, by up to a week as in a
 // POSIX TZ string, for rules such as "the Friday before the last Sunday".
 pub data YearlyChange {
-  month: time.Month,
+  month: Int,
   day: DayRule,
   at: Duration,
   clock: RuleClock = :wall,
@@ -34,16 +36,22 @@ pub data YearlyChange {
 
 // The changes may be listed in any order, except for two with the same written date and time. They
 // apply from `first_year` on, but only after the last change in the zone's table.
-pub data YearlyRule { changes: List<YearlyChange>, first_year: time.Year = 0 }
+//
+// A rule's numbers are all plain Ints, so that a bad one is refused as the zone is made. A ranged
+// type would panic in the caller's program, as it filled in the table.
+pub data YearlyRule { changes: List<YearlyChange>, first_year: Int = 0 }
 
 pub type RuleError =
   // The month lacks this day, at least in some years.
-  | no_such_day(time.Month, time.Day)
+  | no_such_day(time.Month, Int)
   | time_too_far(Duration)
   | offset_too_large(Duration)
   // In this year two changes coincide, or aren't in the order that they have in other years, or in
   // that of their written dates and times.
   | changes_collide(Int)
+  | no_such_month(Int)
+  | no_such_week(Int)
+  | no_such_first_year(Int)
 
 pub RuleError is Shown {
   fn text(self) -> Text {
@@ -54,6 +62,9 @@ pub RuleError is Shown {
       :offset_too_large(offset) => "the offset {offset} is 24 hours or more from UTC"
       :changes_collide(year) => "in the year {year}, its changes coincide, swap places "
         + "or don't happen in the order of their written times"
+      :no_such_month(month) => "the month {month} isn't from 1 to 12"
+      :no_such_week(n) => "the week {n} isn't from 1 to 4"
+      :no_such_first_year(year) => "the first year {year} isn't from 0 to 9999"
     }
   }
 }
@@ -69,8 +80,15 @@ fn YearlyChange.validate(self) fails RuleError {
   claim succeeds == @is_valid()
   claim if fails reason { @has_fault(reason) }
 
-  if @day is :fixed(day) | :on_or_after(day, _) and day > time.days_in_month(common_year, @month) {
-    fail :no_such_day(@month, day)
+  month = time.Month.of(@month) else fail :no_such_month(@month)
+  match @day {
+    :fixed(day) | :on_or_after(day, _) => if not (1
+        <= day
+        <= time.days_in_month(common_year, month)) {
+      fail :no_such_day(month, day)
+    }
+    :nth(n, _) => if Week.of(n) is none { fail :no_such_week(n) }
+    :last(_) => {}
   }
 
   if @at.abs() > week { fail :time_too_far(@at) }
@@ -80,6 +98,7 @@ fn YearlyChange.validate(self) fails RuleError {
 // Returns what the change's own clock shows as it happens, in microseconds. A Date ends in 9999, so
 // this works in the year between 0 and 399 that has the same calendar.
 fn YearlyChange.face_in(self, year: RuleYear) -> Int {
+  proved require @is_valid()
   claim result == @face_of(year)
 
   first = Date { year: year.floor_mod(cycle_years), month: @month, day: 1 }
@@ -97,6 +116,9 @@ fn YearlyChange.face_in(self, year: RuleYear) -> Int {
 
 // Returns when the change happens, in a zone that has this offset just before it.
 fn YearlyChange.instant_in(self, year: RuleYear, offset: Duration) -> Instant {
+  proved require @is_valid(), offset.abs() < 24h
+
+  proof stays_near_year(self, year)
   at = @face_in(year) - if @clock is :wall { offset.micros() } else { 0 }
   Instant.of(at) else panic("the change is near its year")
 }
@@ -111,13 +133,19 @@ internal fn Weekday.on_or_after(self, day: time.Day, first: Date) -> Int {
 
 // The changes go by their dates and times as they're written, whichever clock those are on.
 internal fn YearlyRule.in_order(self) -> List<YearlyChange> {
+  proved require @changes.all(change => change.is_valid())
   claim is_permutation(result, @changes)
   claim every i in 1..result.size { result[i - 1].face_of(2001) <= result[i].face_of(2001) }
 
   // Two that tie stay as they're listed.
   claim keeps_ties(result, @changes, (a, b) => a.face_of(2001) < b.face_of(2001))
 
-  @changes.sorted_by(change => change.face_in(common_year))
+  faces = @changes.map(change => change.face_in(common_year))
+  prove every i in 0..faces.size { faces[i] == @changes[i].face_of(2001) }
+  order = faces.sorted_indexes((a, b) => a < b)
+  sorted = order.map(i => @changes[i])
+  proof keeps_ties_by_indexes(sorted, @changes, order, (a, b) => a.face_of(2001) < b.face_of(2001))
+  sorted
 }
 
 // Lists the rule's first change after a table that ends with `last_offset`, and then one whole
@@ -133,7 +161,7 @@ internal fn YearlyRule.changes_after(
     every change in result { change.at > instant.micros() }
   }
 
-  claim if succeeds { @is_valid() }
+  claim succeeds == @is_valid()
   claim if fails reason { @has_fault(reason) }
   claim never panics
   claim if succeeds {
@@ -147,6 +175,7 @@ internal fn YearlyRule.changes_after(
     }
   }
 
+  if time.Year.of(@first_year) is none { fail :no_such_first_year(@first_year) }
   for change in @changes { change.validate() }
   if @changes.is_empty() { return [] }
 
@@ -156,7 +185,7 @@ internal fn YearlyRule.changes_after(
   first_year = if after is some(instant) {
     max(@first_year, year_before(instant))
   } else {
-    Int(@first_year)
+    @first_year
   }
 
   // The table ends within three years of the first that's tried.

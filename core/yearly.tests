@@ -57,12 +57,29 @@ fn day_by_search(rule: DayRule, first: Date) -> Date {
 
 type InnerYear = Int where 1 <= it <= 9998
 
+// A generated DayRule would mostly be refused for its number, which tests/tables.tests covers.
+type RangedDay =
+  | fixed(time.Day)
+  | nth(Week, Weekday)
+  | last(Weekday)
+  | on_or_after(time.Day, Weekday)
+
+fn RangedDay.rule(self) -> DayRule {
+  match self {
+    :fixed(day) => :fixed(day)
+    :nth(n, weekday) => :nth(n, weekday)
+    :last(weekday) => :last(weekday)
+    :on_or_after(day, weekday) => :on_or_after(day, weekday)
+  }
+}
+
 test "any day rule falls on the calendar's day" (
   year: InnerYear,
   month: time.Month,
-  day: DayRule,
+  ranged: RangedDay,
   clock: RuleClock,
 ) {
+  day = ranged.rule()
   change = YearlyChange { month, day, at: 2h, clock, offset: 3h }
   undo = YearlyChange { month: (month + 5) % 12 + 1, day: :fixed(1), at: 0s, offset: 1h }
   if day is :fixed(n) | :on_or_after(n, _) and n > time.days_in_month(2027, month) {
@@ -97,15 +114,21 @@ test "a rule that can't be followed every year is refused" {
 
 type AnyOffset = Duration where -24h < it < 24h
 type AnyTime = Duration where -168h <= it <= 168h
-type AnyChanges = List<(time.Month, DayRule, AnyTime, RuleClock, AnyOffset)> where it.size <= 3
+type AnyChanges = List<(time.Month, RangedDay, AnyTime, RuleClock, AnyOffset)> where it.size <= 3
 
 test "any rule after any table is refused, or leaves the table's past alone" (
   parts: AnyChanges,
   first_year: time.Year,
   end: Moment,
 ) {
-  changes =
-    parts.map(((month, day, at, clock, offset)) => YearlyChange { month, day, at, clock, offset })
+  changes = parts.map(((month, day, at, clock, offset)) => YearlyChange {
+    month,
+    day: day.rule(),
+    at,
+    clock,
+    offset,
+  })
+
   source = ZoneTable {
     name: "",
     first_offset: 0s,

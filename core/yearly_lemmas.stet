@@ -4,6 +4,8 @@ part of yearly
 
 // The calendar repeats every 400 years, which are a whole number of weeks.
 proof fn day_repeats(change: YearlyChange, year: Int, cycles: Int) {
+  require change.is_valid()
+
   claim change.day_in(year + 400 * cycles) == change.day_in(year) + 146_097 * cycles
 
   later = year + 400 * cycles
@@ -45,7 +47,7 @@ proof fn offset_repeats(in_order: [YearlyChange], number: Int, cycles: Int) {
 }
 
 proof fn instant_repeats(in_order: [YearlyChange], number: Int, cycles: Int) {
-  require in_order.size > 0
+  require in_order.size > 0, in_order.all(change => change.is_valid())
 
   claim numbered_instant(in_order, number + cycles * 400 * in_order.size)
     == numbered_instant(in_order, number) + cycles * cycle_micros
@@ -77,6 +79,7 @@ spec fn lists(in_order: [YearlyChange], first: Int, listed: [timeline.Change]) -
 // Whether they're 400 years of changes, in order, and the next change is later still.
 spec fn lists_cycle(in_order: [YearlyChange], first: Int, listed: [timeline.Change]) -> Bool {
   in_order.size > 0
+    and in_order.all(change => change.is_valid())
     and listed.size == 400 * in_order.size
     and lists(in_order, first, listed)
     and timeline.is_ascending(listed)

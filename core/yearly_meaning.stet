@@ -41,11 +41,12 @@ pub spec fn Weekday.is_on(self, day: Int) -> Bool {
 
 // Whether this is the day that the change names in a year.
 pub spec fn YearlyChange.falls_on(self, year: Int, day: Int) -> Bool {
-  of_month = day - first_day_of(year, @month) + 1
+  month = time.Month.of(@month) else return false
+  of_month = day - first_day_of(year, month) + 1
   match @day {
     :fixed(number) => of_month == number
     :nth(n, weekday) => weekday.is_on(day) and of_month.ceil_div(7) == n
-    :last(weekday) => weekday.is_on(day) and of_month <= length_of(year, @month) < of_month + 7
+    :last(weekday) => weekday.is_on(day) and of_month <= length_of(year, month) < of_month + 7
     :on_or_after(number, weekday) => weekday.is_on(day) and number <= of_month < number + 7
   }
 }
@@ -57,13 +58,14 @@ pub spec fn YearlyChange.day_in(self, year: Int) -> Int {
     if @falls_on(year, day) { day == result }
   }
 
-  claim @falls_on(year, result)
+  claim if 1 <= @month <= 12 { @falls_on(year, result) }
 
-  first = first_day_of(year, @month)
+  month = time.Month.of(@month) else return 0
+  first = first_day_of(year, month)
   (from, weekday) = match @day {
     :fixed(number) => return first + number - 1
     :nth(n, weekday) => (first + 7 * (n - 1), weekday)
-    :last(weekday) => (first + length_of(year, @month) - 7, weekday)
+    :last(weekday) => (first + length_of(year, month) - 7, weekday)
     :on_or_after(number, weekday) => (first + number - 1, weekday)
   }
 
@@ -76,13 +78,21 @@ pub spec fn YearlyChange.face_of(self, year: Int) -> Int {
 }
 
 pub spec fn YearlyChange.is_valid(self) -> Bool {
-  @at.abs() <= 24h * 7 and @offset.abs() < 24h and not @lacks_day()
+  1 <= @month <= 12
+    and not @lacks_day()
+    and not @lacks_week()
+    and @at.abs() <= 24h * 7
+    and @offset.abs() < 24h
 }
 
 // Whether the change names a day that its month lacks in a year that isn't a leap year.
 pub spec fn YearlyChange.lacks_day(self) -> Bool {
-  @day is :fixed(number) | :on_or_after(number, _) and number > length_of(1, @month)
+  1 <= @month <= 12
+    and @day is :fixed(number) | :on_or_after(number, _)
+    and (number < 1 or number > length_of(1, @month))
 }
+
+pub spec fn YearlyChange.lacks_week(self) -> Bool { @day is :nth(n, _) and (n < 1 or n > 4) }
 
 pub spec fn YearlyChange.has_fault(self, reason: RuleError) -> Bool {
   match reason {
@@ -90,7 +100,9 @@ pub spec fn YearlyChange.has_fault(self, reason: RuleError) -> Bool {
       @lacks_day() and month == @month and @day is :fixed(n) | :on_or_after(n, _) and n == day
     :time_too_far(at) => at == @at and at.abs() > 24h * 7
     :offset_too_large(offset) => offset == @offset and offset.abs() >= 24h
-    :changes_collide(_) => false
+    :no_such_month(month) => month == @month and (month < 1 or month > 12)
+    :no_such_week(number) => @lacks_week() and @day is :nth(n, _) and n == number
+    :changes_collide(_) | :no_such_first_year(_) => false
   }
 }
 
@@ -181,16 +193,18 @@ pub spec fn YearlyRule.gives(
 
 // Whether the rule can be followed in every year.
 pub spec fn YearlyRule.is_valid(self) -> Bool {
-  @changes.all(change => change.is_valid())
+  0 <= @first_year <= 9999
+    and @changes.all(change => change.is_valid())
     and (@changes.is_empty() or every number: Int { precedes_next(@in_order(), number) })
 }
 
 pub spec fn YearlyRule.has_fault(self, reason: RuleError) -> Bool {
-  if reason is :changes_collide(year) {
-    any index in 0..@changes.size {
-      not precedes_next(@in_order(), year * @changes.size + index - 1)
-    }
-  } else {
-    @changes.any(change => change.has_fault(reason))
+  match reason {
+    :no_such_first_year(year) => year == @first_year and (year < 0 or year > 9999)
+    :changes_collide(year) => @changes.all(change => change.is_valid())
+      and any index in 0..@changes.size {
+        not precedes_next(@in_order(), year * @changes.size + index - 1)
+      }
+    else => @changes.any(change => change.has_fault(reason))
   }
 }

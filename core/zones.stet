@@ -41,7 +41,8 @@ pub type Zone { shared_name: Frozen<Text>, internal readonly timeline: Frozen<Ti
 pub Zone is Equal
 
 pub fn Zone.new(source: ZoneTable) -> Zone fails ZoneError {
-  claim if succeeds { source.is_well_formed() and result.name() == source.name }
+  claim succeeds == source.is_well_formed()
+  claim if succeeds { result.name() == source.name }
   claim if succeeds {
     every instant: Moment { source.gives(instant, result.offset_at(instant)) }
   }
