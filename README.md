@@ -182,5 +182,6 @@ These hold for every table, rule, time, plan and policy that you can build. They
 - The form of all text: how readings and times print, which other spellings are accepted and what they mean, a reading's JSON, and the wording of failures. Parsing a reading and printing a time are compared with another implementation.
 - That filling in a table never panics, whatever its numbers. Making a zone from it is proved not to.
 - That two times are equal only if their zones are.
+- That looking a time up in a long list takes about as long after its zone is made again. The two tables are only compared for times with the same instant, which takes about a microsecond for a real zone, and longer for a longer table.
 - That a schedule answers quickly thousands of years after its first date. Next and previous do take longer for each cancelled date that they pass over.
 - That the claims mean what people mean. Every IANA zone's table, and five real rules, are compared with another implementation. Resolving, clock-face arithmetic, revising, reading back, rounding and days are also compared with a model that tries every hour, in generated zones and at both ends of the calendar. In such zones, schedules are compared with a model that walks through the calendar a day at a time.

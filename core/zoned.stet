@@ -10,9 +10,11 @@ import ./zones { Gap, Zone, moment }
 part resolving, moving, rounding, parsing, parsing_lemmas
 
 pub type ZonedTime {
-  pub readonly zone: Zone,
   pub readonly instant: Moment,
   pub readonly reading: Reading,
+  // This comes last because `==` stops at the first field that differs, and two zones that were
+  // made separately are compared change by change.
+  pub readonly zone: Zone,
 }
   claim @zone.shows(@reading, @instant)
 

@@ -72,6 +72,19 @@ test "a rule may have a month, a week and a day that are at their limits" {
   expect zone.offset_at(back - 1us) == -4h and zone.offset_at(back) == -5h
 }
 
+test "a time is equal to itself in a zone that's loaded again, unless the table has changed" {
+  noon = ZonedTime.at(Zone(new_york()), instant("2027-07-01T16:00:00Z"))
+  (source, is_equal) = each(
+    (new_york(), true),
+    (new_york(2008), false),
+    (ZoneTable { ..new_york(), name: "Toronto" }, false),
+  )
+
+  converted = noon.in_zone(Zone(source))
+  expect (converted == noon) == is_equal
+  expect Set.of([noon]).has(converted) == is_equal
+}
+
 // Every number in a table, with a usual value and its limits. Times are in seconds.
 table Field     | usual: Int | least: Int      | most: Int {
   first_offset  | -18_000    | -86_399         | 86_399
