@@ -25,6 +25,7 @@
 10. A zone has the offsets that my table and its rule give, in every year.
 11. However I cut time into consecutive windows, I get every entry of a schedule that's due in them
     exactly once and in order, and nothing else. Stepping by next or previous finds the same entries.
+    A revised schedule is another schedule, whose windows take no account of the old one's.
 12. A schedule never drifts: an entry's number and wanted reading don't depend on the zone, the policy
     or what happened to any other entry.
 13. Printing any time and reading it back with its own zone gives an equal time, whose offset hasn't

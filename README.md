@@ -127,9 +127,55 @@ for entry in Schedule(new_york, plan, policy).due_between(start.instant, start.i
 | Make a schedule | `Schedule(zone, plan, policy)`, which fails with `PlanError` |
 | List what's due from one instant until just before another | `due_between(start, end)` |
 | List what's due next, or was due last | `next_after(instant)`, `previous_before(instant)` |
-| Follow a revised table | `revise(new_zone)` |
+| Follow a revised table | `revise(new_zone)`, which has a section below |
 
 An `Entry` has its `number`, its `wanted` reading, the instant when it's `due`, and the `outcome` of resolving that reading. One that can't be resolved is still listed, and is due at the jump that skipped its reading, or the first instant that shows it. Entries come by due instant and then by number. Several can be due together, so next and previous return lists too, which are empty if there's none.
+
+### Revising a schedule that's running
+**A revision between two windows can lose an entry, or give it twice.** If it moves the entry across the cut between them, that entry is in neither window, or in both. Say that a window ends at 13:30Z, and a revision then moves that day's 09:00 from 14:00Z to 13:00Z. The next window won't have it.
+
+Only you know what you've done, so keep the numbers of those entries, which no revision changes, and skip any that come again. The highest number isn't enough, since entries can be due out of order. After each revision, also ask again for the 48 hours before the cut, to catch those that moved into the past. You can copy this, which is tested in demo/follower.tests:
+
+```stet
+// Revisions move an entry by less than this, however many there are.
+const reach = 48h
+
+// `revise` looks back by `reach`, and may find an entry there that was once due this long ago.
+const memory = reach * 2
+
+// Everything that's due before `until` has been given out. `done` has the numbers of the recent
+// ones, and when each was due.
+pub data Follower { schedule: Schedule, until: Moment, done: Map<Int, Moment> }
+
+// Entries that are due before `start` count as done.
+pub fn Follower.new(schedule: Schedule, start: Moment) -> Follower {
+  var follower = Follower { schedule, until: start, done: Map() }
+  _ = follower.take_from(start - memory)
+  follower
+}
+
+// Returns the entries to do, from the last window's end until just before `now`.
+pub fn Follower.advance(edit self, now: Moment) -> List<Entry> {
+  start = @until
+  @until = max(start, now)
+  @take_from(start)
+}
+
+// Returns the entries that the revision moved into the past before they were done. Do them now.
+pub fn Follower.revise(edit self, zone: Zone) -> List<Entry> {
+  @schedule = @schedule.revise(zone)
+  @take_from(@until - reach)
+}
+
+fn Follower.take_from(edit self, start: Moment) -> List<Entry> {
+  entries = @schedule.due_between(start, @until).filter(entry => not @done.has(entry.number))
+  for entry in entries { @done[entry.number] = entry.due }
+  @done.retain((_, due) => due >= @until - memory)
+  entries
+}
+```
+
+Do each entry that `advance` or `revise` returns. To carry on after a restart, save `until` and `done` along with your work. Build a `Follower` from those, and call `revise` first, in case the table has changed.
 
 ## What's proved
 These hold for every table, rule, time, plan and policy that you can build. They rely on the claims of Stet's standard library. *Out of range* means outside the years 0 to 9999.
@@ -164,7 +210,7 @@ These hold for every table, rule, time, plan and policy that you can build. They
 
 **Schedules**
 - A schedule wants just its plan's times on its pattern's dates, from the first date until the plan or the calendar ends, and numbers those from 1 in order.
-- A number has the same wanted reading in any zone, under any policy, and whatever is cancelled. Revising a schedule changes only its zone.
+- A number has the same wanted reading in any zone, under any policy, and whatever is cancelled. Revising a schedule changes only its zone, and moves each entry's due instant by less than 48 hours.
 - A window lists every entry that's due in it and isn't cancelled, by due instant and then by number, and nothing else. It never has the same wanted reading twice.
 - Next and previous list just the entries at the nearest due instant strictly after or before yours, and are empty only if there's none.
 - An entry's outcome is just what resolving its reading gives. It's due at the resolved instant, or if that failed, at the jump or the first instant that shows the reading.
@@ -183,5 +229,6 @@ These hold for every table, rule, time, plan and policy that you can build. They
 - That filling in a table never panics, whatever its numbers. Making a zone from it is proved not to.
 - That two times are equal only if their zones are.
 - That looking a time up in a long list takes about as long after its zone is made again. The two tables are only compared for times with the same instant, which takes about a microsecond for a real zone, and longer for a longer table.
+- That the `Follower` above gives each entry exactly once across any revisions.
 - That a schedule answers quickly thousands of years after its first date. Next and previous do take longer for each cancelled date that they pass over.
 - That the claims mean what people mean. Every IANA zone's table, and five real rules, are compared with another implementation. Resolving, clock-face arithmetic, revising, reading back, rounding and days are also compared with a model that tries every hour, in generated zones and at both ends of the calendar. In such zones, schedules are compared with a model that walks through the calendar a day at a time.

@@ -39,7 +39,8 @@ pub fn Schedule.new(zone: Zone, take plan: Plan, policy: Policy) -> Schedule fai
 }
 
 // Returns the same schedule in a zone that was made from a revised table. Its entries keep their
-// numbers and wanted readings, and each is resolved afresh.
+// numbers and wanted readings, and each is resolved afresh. So one may move into a window that has
+// already been listed, or out of it. README.md shows how to still do each once.
 pub fn Schedule.revise(self, revised: Zone) -> Schedule {
   claim identical(result.zone, revised)
   claim identical(result.series, @series) and result.policy == @policy
