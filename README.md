@@ -71,7 +71,7 @@ When `round_clock` lands on a repeated reading, `:with_offset(time.offset())` ke
 A yearly change's day is `:fixed(21)`, `:nth(2, :sunday)`, `:last(:sunday)` or `:on_or_after(23, :friday)`. Its time is on the wall clock before the change, unless it says `clock: :utc`. Make each zone once and keep it, since that works out 400 years of its rule. Copies are cheap.
 
 ## Reading a time back
-Save a time as it prints, and `ZonedTime.parse` reads it back, in the first of your zones that has exactly its name. If the table has been revised since, the time keeps its reading and takes the offset that the zone now has for it. This goes on from the program above:
+Save a time as it prints, and `ZonedTime.parse` reads it back, in the first of your zones that has exactly its name. If the table has been revised since, the time keeps its reading and takes the offset that the zone now has for it. If a policy moved the time, that reading isn't the one that you booked, so see [Saving what was booked](#saving-what-was-booked). This goes on from the program above:
 
 ```stet
 saved = "2027-12-01T09:00-04:00[New_York]"  // This New_York is at -05:00 in December.
@@ -97,6 +97,36 @@ if parsed.resolved.how is :skipped(_) {
 The policy is only used in the last two rows, where the call can fail with `Rejected` or `OutOfRange`, as `resolve` does. Otherwise it fails only with a `ParseError`, which is `:badly_formed` or `:unknown_zone(name)`.
 
 The text is a reading, an offset and a name in brackets, with nothing around them. The offset is `+HH:MM` or `-HH:MM`, and like a reading it may go on with seconds and up to six digits of a fraction. `Z` isn't accepted.
+
+### Saving what was booked
+**The text has only the reading that the time shows.** If a policy moved your 02:30 to 03:30, and the zone later drops that jump, the text still comes back as 03:30, an hour after your booking.
+
+To get your 02:30 back, save the result's `wanted` reading too, and resolve that in the revised zone. You can copy this, with `import json { Json }`. It's tested in demo/booking.tests:
+
+```stet
+// `moved_from` is the reading that was booked, if that was skipped and the policy moved it.
+pub data Booking { text: Text, zone_name: Text, moved_from: Reading? }
+
+pub Booking is Json
+
+pub fn Booking.new(booked: Resolved) -> Booking {
+  Booking {
+    text: booked.time.text(),
+    zone_name: booked.time.zone.name(),
+    moved_from: if booked.how is :skipped(_) { booked.wanted } else { none },
+  }
+}
+
+pub fn Booking.restore(self, zones: [Zone], policy: Policy) -> Resolved {
+  // The text of a time that wasn't moved also says which half of a repeated hour it's in.
+  wanted = @moved_from else return ZonedTime.parse(@text, zones, policy).resolved
+  zone = zones.first_where(zone => zone.name() == @zone_name)
+    else fail ParseError.unknown_zone(@zone_name)
+  ZonedTime.resolve(zone, wanted, policy)
+}
+```
+
+Make a `Booking` from the `Resolved` that moved your time, or from one that `restore` returned, since its `time` alone doesn't know what you wanted. If a restored time doesn't print as the booking's `text`, the revision has changed it, so warn whoever is coming.
 
 ## Repeating schedules
 Adding a span again and again drifts: a daily 02:30 stays at 03:30 after the clocks go forward. A `Schedule` works each entry out from its plan, so it doesn't. This goes on from the program above, with `Plan` and `Schedule` imported too, and `import time { Date, TimeOfDay }`:
@@ -229,6 +259,6 @@ These hold for every table, rule, time, plan and policy that you can build. They
 - That filling in a table never panics, whatever its numbers. Making a zone from it is proved not to.
 - That two times are equal only if their zones are.
 - That looking a time up in a long list takes about as long after its zone is made again. The two tables are only compared for times with the same instant, which takes about a microsecond for a real zone, and longer for a longer table.
-- That the `Follower` above gives each entry exactly once across any revisions.
+- That the `Follower` above gives each entry exactly once across any revisions, and that a `Booking` gets its reading back.
 - That a schedule answers quickly thousands of years after its first date. Next and previous do take longer for each cancelled date that they pass over.
 - That the claims mean what people mean. Every IANA zone's table, and five real rules, are compared with another implementation. Resolving, clock-face arithmetic, revising, reading back, rounding and days are also compared with a model that tries every hour, in generated zones and at both ends of the calendar. In such zones, schedules are compared with a model that walks through the calendar a day at a time.
