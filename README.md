@@ -11,6 +11,7 @@ fn main() {
     name: "New_York",
     first_offset: -5h,
     changes: [],  // Past changes go here, each as Change { at: moment, offset: -4h }.
+    // The rule only applies after the last of those. See "Writing a zone" before you add one.
     rule: YearlyRule {
       first_year: 2007,
       changes: [
@@ -68,7 +69,26 @@ When `round_clock` lands on a repeated reading, `:with_offset(time.offset())` ke
 
 `revise` keeps the reading that a time shows. If a policy moved your 02:30 to 03:30, and a revision should bring it back, resolve its `wanted` in the new zone.
 
+## Writing a zone
 A yearly change's day is `:fixed(21)`, `:nth(2, :sunday)`, `:last(:sunday)` or `:on_or_after(23, :friday)`. Its time is on the wall clock before the change, unless it says `clock: :utc`. Make each zone once and keep it, since that works out 400 years of its rule. Copies are cheap.
+
+You needn't check a table's numbers first. `Zone(table)` refuses a bad one, as in `:bad_rule(:no_such_month(13))`.
+
+**The yearly rule applies only after the table's last change,** whatever its `first_year` is. Until the rule's first change after that, the table's last offset holds. So if you add just one change to the New_York above, for an early summer in 2030, the table is accepted, but it has no summers from 2007 to 2029. July 2027 is then at -05:00.
+
+Instead, list every change that the rule would have made before yours, and keep the rule for the years after. Here there are 46:
+
+```stet
+changes: [
+  Change { at: instant("2007-03-11T07:00:00Z"), offset: -4h },
+  Change { at: instant("2007-11-04T06:00:00Z"), offset: -5h },
+  // And so on, two for each year, until:
+  Change { at: instant("2029-11-04T06:00:00Z"), offset: -5h },
+  Change { at: instant("2030-02-03T07:00:00Z"), offset: -4h },  // The early summer.
+],
+```
+
+`instant` is your own helper, which calls `time.parse`, as in demo/main.stet.
 
 ## Reading a time back
 Save a time as it prints, and `ZonedTime.parse` reads it back, in the first of your zones that has exactly its name. If the table has been revised since, the time keeps its reading and takes the offset that the zone now has for it. If a policy moved the time, that reading isn't the one that you booked, so see [Saving what was booked](#saving-what-was-booked). This goes on from the program above:

@@ -1,6 +1,6 @@
 // Makes zones as a program does that loads them from a file, with numbers that it hasn't checked.
 
-import time
+import time { Date }
 import wallclock { Change, DayRule, Weekday, YearlyChange, YearlyRule, Zone, ZoneTable, ZonedTime }
 
 fn instant(text: Str) -> Moment { time.parse(text) else panic("not a timestamp: {text}") }
@@ -70,6 +70,28 @@ test "a rule may have a month, a week and a day that are at their limits" {
   (forward, back) = (instant("2027-01-24T07:00:00Z"), instant("2027-12-31T06:00:00Z"))
   expect zone.offset_at(forward - 1us) == -5h and zone.offset_at(forward) == -4h
   expect zone.offset_at(back - 1us) == -4h and zone.offset_at(back) == -5h
+}
+
+fn sunday_from(date: Date) -> Moment { date.start_of_day() + (7 - date.weekday()) * 24h }
+
+test "a listed change turns off the rule before it, so the years until then have to be listed" {
+  var summers = List<Change>()
+  for year in 2007..=2029 {
+    summers.push(Change { at: sunday_from(Date { year, month: 3, day: 8 }) + 7h, offset: -4h })
+    summers.push(Change { at: sunday_from(Date { year, month: 11, day: 1 }) + 6h, offset: -5h })
+  }
+
+  // README.md quotes these.
+  expect summers.size == 46 and summers[45].at == instant("2029-11-04T06:00:00Z")
+  expect summers[0].at == instant("2007-03-11T07:00:00Z")
+  expect summers[1].at == instant("2007-11-04T06:00:00Z")
+
+  (earlier, in_2027) = each((List<Change>(), "08:00-05:00"), (summers, "09:00-04:00"))
+  early_summer = Change { at: instant("2030-02-03T07:00:00Z"), offset: -4h }
+  zone = Zone(ZoneTable { ..new_york(), changes: earlier + [early_summer] })
+  (date, clock) =
+    each(("2027-07-01", in_2027), ("2030-02-10", "09:00-04:00"), ("2031-07-01", "09:00-04:00"))
+  expect ZonedTime.at(zone, instant("{date}T13:00:00Z")).text() == "{date}T{clock}[New_York]"
 }
 
 test "a time is equal to itself in a zone that's loaded again, unless the table has changed" {
