@@ -1,13 +1,7 @@
 # Notes
 
 ## Open questions
-- **What if a revision skips a saved time's reading, or repeats it but never with the written offset?**
-  The zone then has no one offset for it, and the ticket doesn't say what to do. Rule 3 forbids a guess,
-  and rule 8 a refusal that I didn't ask for. So here reading a time back takes a policy, as well as the
-  text and the zones, and uses it in just those two cases.
-- **Has the offset changed if the written reading is now skipped?** Here it always has, even if the
-  policy lands on a time with the written offset. That time is at another instant, so whoever is calling
-  in from abroad still has to be warned.
+None.
 
 ## Rules that must always hold
 1. Converting my time to another zone never changes the instant.
@@ -35,6 +29,7 @@
 15. No text makes reading a time back crash.
 16. No number in a zone's table or its yearly rule crashes my program. A table is refused exactly when
     it breaks a limit, and the failure names a fault that it has.
+17. A table that an earlier version accepted is still accepted, and gives the same answers.
 
 ## Other rules
 - An offset is less than 24 hours from UTC. There are no leap seconds.
@@ -71,6 +66,8 @@
 - Two times are equal only if their zones are too. To see if they're simultaneous, compare instants.
 - A time that's read back is `kept`, under any policy, if its zone shows the written reading with the
   written offset. So the offset says which half of a repeated hour is meant.
+- A written reading that's now skipped always counts as a changed offset, even if the policy lands on a
+  time with the written offset.
 - Text that's badly formed is refused as that, even if its zone is unknown too. A zone's name may be empty.
 - A schedule's weeks begin on Monday. Its weeks and months are counted from the first date's, even if
   that one has no date left. Dates before the first date use up no numbers.
