@@ -81,16 +81,12 @@ fn YearlyChange.validate(self) fails RuleError {
   claim if fails reason { @has_fault(reason) }
 
   month = time.Month.of(@month) else fail :no_such_month(@month)
-  match @day {
-    :fixed(day) | :on_or_after(day, _) => if not (1
-        <= day
-        <= time.days_in_month(common_year, month)) {
-      fail :no_such_day(month, day)
-    }
-    :nth(n, _) => if Week.of(n) is none { fail :no_such_week(n) }
-    :last(_) => {}
+  last_day = time.days_in_month(common_year, month)
+  if @day is :fixed(day) | :on_or_after(day, _) and not (1 <= day <= last_day) {
+    fail :no_such_day(month, day)
   }
 
+  if @day is :nth(n, _) and Week.of(n) is none { fail :no_such_week(n) }
   if @at.abs() > week { fail :time_too_far(@at) }
   if timeline.Offset.of(@offset.micros()) is none { fail :offset_too_large(@offset) }
 }
@@ -140,6 +136,7 @@ internal fn YearlyRule.in_order(self) -> List<YearlyChange> {
   // Two that tie stay as they're listed.
   claim keeps_ties(result, @changes, (a, b) => a.face_of(2001) < b.face_of(2001))
 
+  // Only a valid change has a face, which keeps `sorted_by` from being proved to keep ties.
   faces = @changes.map(change => change.face_in(common_year))
   prove every i in 0..faces.size { faces[i] == @changes[i].face_of(2001) }
   order = faces.sorted_indexes((a, b) => a < b)
