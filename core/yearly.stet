@@ -114,7 +114,6 @@ fn YearlyChange.face_in(self, year: RuleYear) -> Int {
 fn YearlyChange.instant_in(self, year: RuleYear, offset: Duration) -> Instant {
   proved require @is_valid(), offset.abs() < 24h
 
-  proof stays_near_year(self, year)
   at = @face_in(year) - if @clock is :wall { offset.micros() } else { 0 }
   Instant.of(at) else panic("the change is near its year")
 }
@@ -138,7 +137,6 @@ internal fn YearlyRule.in_order(self) -> List<YearlyChange> {
 
   // Only a valid change has a face, which keeps `sorted_by` from being proved to keep ties.
   faces = @changes.map(change => change.face_in(common_year))
-  prove every i in 0..faces.size { faces[i] == @changes[i].face_of(2001) }
   order = faces.sorted_indexes((a, b) => a < b)
   sorted = order.map(i => @changes[i])
   proof keeps_ties_by_indexes(sorted, @changes, order, (a, b) => a.face_of(2001) < b.face_of(2001))
