@@ -1,17 +1,15 @@
-import ./samples { american_rule, apia, face, new_york, one_change, utc }
+import ./samples { always_at, american_rule, apia, face, new_york, one_change, strict, utc }
 import ./zones { ZoneTable }
-
-const no_guessing = Policy { skipped: :reject, repeated: :reject }
 
 fn in_new_york(utc_text: Str) -> ZonedTime { ZonedTime.at(new_york(), utc(utc_text)) }
 
 test "tomorrow at nine can be twenty-three hours away" {
   start = in_new_york("2027-03-13T14:00")
-  end = start.plus_clock(Span { days: 1 }, no_guessing)
+  end = start.plus_clock(Span { days: 1 }, strict)
   expect end.time.text() == "2027-03-14T09:00-04:00[New_York]" and end.how == :unique
   expect start.elapsed_until(end.time) == 23h
   expect start.clock_until(end.time.in_zone(apia())) == Span { days: 1 }
-  expect end.time.minus_clock(Span { days: 1 }, no_guessing).time == start
+  expect end.time.minus_clock(Span { days: 1 }, strict).time == start
 }
 
 test "arithmetic that lands in a gap or a repeat asks the policy" {
@@ -23,11 +21,11 @@ test "arithmetic that lands in a gap or a repeat asks the policy" {
   start = in_new_york("2027-11-07T08:30")
   fall = start.minus_clock(Span { time: 2h }, policy)
   expect fall.time.text() == "2027-11-07T01:30-05:00[New_York]" and fall.how == :repeated(:later)
-  expect start.minus_clock(Span { time: 2h }, no_guessing) fails Rejected.repeated(_, _)
+  expect start.minus_clock(Span { time: 2h }, strict) fails Rejected.repeated(_, _)
 }
 
 test "a gap on the way doesn't matter" {
-  end = in_new_york("2027-02-14T07:30").plus_clock(Span { months: 1, days: 1 }, no_guessing)
+  end = in_new_york("2027-02-14T07:30").plus_clock(Span { months: 1, days: 1 }, strict)
   expect end.time.text() == "2027-03-15T02:30-04:00[New_York]"
 }
 
@@ -46,7 +44,7 @@ test "a long span to a reading that happens once has an answer under every polic
 
 test "adding nothing keeps either half of a repeated hour" {
   start = in_new_york(each("2027-11-07T05:30", "2027-11-07T06:30"))
-  policy = Policy { ..no_guessing, repeated: each(IfRepeated.earlier, :later, :reject) }
+  policy = Policy { ..strict, repeated: each(IfRepeated.earlier, :later, :reject) }
   end = start.plus_clock(Span {}, policy)
   expect end.time == start and end.how == :kept
 }
@@ -59,12 +57,11 @@ test "the clock can show less at a later time" {
 test "no clock-face time separates the halves of a repeated hour, or leads from one to the other" {
   (first, second) = (in_new_york("2027-11-07T05:30"), in_new_york("2027-11-07T06:30"))
   expect first.clock_until(second) == Span {}
-  policy = Policy { ..no_guessing, repeated: :with_offset(second.offset()) }
+  policy = Policy { ..strict, repeated: :with_offset(second.offset()) }
   expect first.plus_clock(Span {}, policy).time == first
 }
 
-expect in_new_york("2027-01-01T00:00")
-  .plus_clock(Span { years: 8000 }, no_guessing) fails OutOfRange {}
+expect in_new_york("2027-01-01T00:00").plus_clock(Span { years: 8000 }, strict) fails OutOfRange {}
 
 test "the clock can't be read at a time that's outside its calendar" {
   last = ZonedTime.at(new_york(), utc("9999-12-31T23:00"))
@@ -79,7 +76,7 @@ test "a revision can keep the instant or the reading" {
   expect launch.time.text() == "2027-12-01T10:00-04:00[Revised]" and launch.how == :kept
   expect launch.wanted == face("2027-12-01T10:00")
 
-  dentist = meeting.revise(summer_forever, :reading(no_guessing))
+  dentist = meeting.revise(summer_forever, :reading(strict))
   expect dentist.time.text() == "2027-12-01T09:00-04:00[Revised]" and dentist.how == :unique
   expect meeting.elapsed_until(dentist.time) == -1h
 }
@@ -88,7 +85,7 @@ test "a reading that a revision skips goes to the policy" {
   revised = one_change("Revised", -5h, "2027-03-07T07:00", -4h)
   start = in_new_york("2027-03-07T07:30")
   gap = Gap { at: utc("2027-03-07T07:00"), offset_before: -5h, offset_after: -4h }
-  expect start.revise(revised, :reading(no_guessing)) fails Rejected.skipped(reading, found)
+  expect start.revise(revised, :reading(strict)) fails Rejected.skipped(reading, found)
     and reading == start.reading
     and found == gap
 
@@ -98,29 +95,29 @@ test "a reading that a revision skips goes to the policy" {
     (IfSkipped.gap_end, "2027-03-07T03:00-04:00[Revised]"),
   )
 
-  end = start.revise(revised, :reading(Policy { ..no_guessing, skipped: choice }))
+  end = start.revise(revised, :reading(Policy { ..strict, skipped: choice }))
   expect end.time.text() == expected and end.how == :skipped(choice) and end.wanted == start.reading
 }
 
 test "a reading that a revision repeats goes to the policy, though its old instant would do" {
   revised = one_change("Revised", -4h, "2027-10-31T06:00", -5h)
   start = in_new_york("2027-10-31T05:30")
-  expect start.revise(revised, :reading(no_guessing)) fails Rejected.repeated(_, _)
-  end = start.revise(revised, :reading(Policy { ..no_guessing, repeated: :later }))
+  expect start.revise(revised, :reading(strict)) fails Rejected.repeated(_, _)
+  end = start.revise(revised, :reading(Policy { ..strict, repeated: :later }))
   expect start.elapsed_until(end.time) == 1h and end.how == :repeated(:later)
 }
 
 test "a revision of other years doesn't move a time in a repeated hour" {
   revised = Zone(ZoneTable { name: "Revised", first_offset: -5h, rule: american_rule() })
   start = in_new_york("2027-11-07T06:30")
-  end = start.revise(revised, :reading(Policy { ..no_guessing, repeated: :earlier }))
+  end = start.revise(revised, :reading(Policy { ..strict, repeated: :earlier }))
   expect end.time.text() == "2027-11-07T01:30-05:00[Revised]" and end.how == :kept
 }
 
 test "a revision keeps the reading that a time shows, and not the one that it was moved from" {
-  policy = Policy { ..no_guessing, skipped: :later }
+  policy = Policy { ..strict, skipped: :later }
   booked = ZonedTime.resolve(new_york(), face("2027-03-14T02:30"), policy)
-  winter_forever = Zone(ZoneTable { name: "Revised", first_offset: -5h })
+  winter_forever = always_at(-5h, "Revised")
   expect booked.time.revise(winter_forever, :reading(policy)).time.reading
     == face("2027-03-14T03:30")
   expect ZonedTime.resolve(winter_forever, booked.wanted, policy).time.reading == booked.wanted
@@ -129,5 +126,5 @@ test "a revision keeps the reading that a time shows, and not the one that it wa
 test "a revision can't keep an instant that it moves out of the calendar" {
   last = ZonedTime.at(Zone.utc(), utc("9999-12-31T23:00"))
   expect last.revise(apia(), :instant) fails OutOfRange {}
-  expect last.revise(apia(), :reading(no_guessing)).time.reading == last.reading
+  expect last.revise(apia(), :reading(strict)).time.reading == last.reading
 }

@@ -1,16 +1,12 @@
-import ./samples { face, new_york, one_change, utc }
+import ./samples { always_at, face, new_york, one_change, strict, utc }
 import ./timeline { Offset }
-import ./zones { ZoneTable }
-
-const rejecting = Policy { skipped: :reject, repeated: :reject }
 
 fn my_zones() -> List<Zone> { [Zone.utc(), new_york()] }
 fn revised_new_york() -> Zone { one_change("New_York", -5h, "2027-03-14T07:00", -4h) }
-fn fixed(name: Str, offset: Duration) -> Zone { Zone(ZoneTable { name, first_offset: offset }) }
 
 // Reads back a time whose offset has to be unchanged.
 fn unchanged(text: Str, zones: [Zone]) -> ZonedTime {
-  parsed = ZonedTime.parse(text, zones, rejecting)
+  parsed = ZonedTime.parse(text, zones, strict)
   expect not parsed.has_offset_changed() and parsed.resolved.how == :kept
   expect parsed.written_offset == parsed.resolved.time.offset()
   parsed.resolved.time
@@ -29,7 +25,7 @@ test "a time is read back, in any spelling of its reading and offset" {
 }
 
 test "a time whose offset is out of date keeps its reading, and says so" {
-  parsed = ZonedTime.parse("2027-12-01T09:00-05:00[New_York]", [revised_new_york()], rejecting)
+  parsed = ZonedTime.parse("2027-12-01T09:00-05:00[New_York]", [revised_new_york()], strict)
   expect parsed.resolved.time.text() == "2027-12-01T09:00-04:00[New_York]"
   expect parsed.resolved.time.instant == utc("2027-12-01T13:00") and parsed.resolved.how == :unique
   expect parsed.has_offset_changed() and parsed.written_offset == -5h
@@ -41,12 +37,12 @@ test "a time whose offset is out of date keeps its reading, and says so" {
 test "the first zone with the name is used, even if a later one has the written offset" {
   text = "2027-12-01T09:00-05:00[New_York]"
   expect unchanged(text, [new_york(), revised_new_york()]).instant == utc("2027-12-01T14:00")
-  expect ZonedTime.parse(text, [revised_new_york(), new_york()], rejecting)
-    == ZonedTime.parse(text, [revised_new_york()], rejecting)
+  expect ZonedTime.parse(text, [revised_new_york(), new_york()], strict)
+    == ZonedTime.parse(text, [revised_new_york()], strict)
 }
 
 test "an offset may have seconds and a fraction" {
-  zones = [fixed("Monrovia", -(44m + 30s)), fixed("Slow", -500ms)]
+  zones = [always_at(-(44m + 30s), "Monrovia"), always_at(-500ms, "Slow")]
   expect unchanged("1971-06-01T12:00:05.000250-00:44:30[Monrovia]", zones).instant
     == utc("1971-06-01T12:44:35.000250")
   expect unchanged("1971-06-01T12:00-00:00:00.5[Slow]", zones).instant
@@ -55,7 +51,7 @@ test "an offset may have seconds and a fraction" {
 
 test "a name is everything between the first opening bracket and the final closing one" {
   name = each("Ship [aft]", "", "]", "[", "Etc/GMT-5", "UTC+05:45", " São Tomé\n")
-  expect unchanged("2027-01-01T00:00+05:45[{name}]", [fixed(name, 5h + 45m)]).instant
+  expect unchanged("2027-01-01T00:00+05:45[{name}]", [always_at(5h + 45m, name)]).instant
     == utc("2026-12-31T18:15")
 }
 
@@ -70,17 +66,17 @@ test "an unknown zone is refused by its name" {
   expect ZonedTime.parse(
     "2027-03-14T09:00+01:00[Paris]",
     my_zones(),
-    rejecting,
+    strict,
   ) fails ParseError.unknown_zone("Paris")
   expect ZonedTime.parse(
     "2027-03-14T09:00-04:00[new_york]",
     my_zones(),
-    rejecting,
+    strict,
   ) fails ParseError.unknown_zone("new_york")
   expect ZonedTime.parse(
     "2027-03-14T09:00-04:00[New_York]",
     [],
-    rejecting,
+    strict,
   ) fails ParseError.unknown_zone("New_York")
 }
 
@@ -113,8 +109,8 @@ test "badly formed text is refused as that, whether or not its zone is known" {
     "é-é[é]",
   )
 
-  expect ZonedTime.parse(text, my_zones(), rejecting) fails ParseError.badly_formed
-  expect ZonedTime.parse(text, [], rejecting) fails ParseError.badly_formed
+  expect ZonedTime.parse(text, my_zones(), strict) fails ParseError.badly_formed
+  expect ZonedTime.parse(text, [], strict) fails ParseError.badly_formed
 }
 
 test "the offset says which half of a repeated hour is meant, under any policy" (policy: Policy) {
@@ -126,10 +122,10 @@ test "the offset says which half of a repeated hour is meant, under any policy" 
 
 test "a reading that's now repeated, but never with its offset, goes by the policy" {
   text = "2027-11-07T01:30-06:00[New_York]"
-  expect ZonedTime.parse(text, my_zones(), rejecting) fails Rejected.repeated(_, _)
+  expect ZonedTime.parse(text, my_zones(), strict) fails Rejected.repeated(_, _)
 
   (choice, offset) = each((IfRepeated.earlier, -4h), (IfRepeated.later, -5h))
-  parsed = ZonedTime.parse(text, my_zones(), Policy { ..rejecting, repeated: choice })
+  parsed = ZonedTime.parse(text, my_zones(), Policy { ..strict, repeated: choice })
   expect parsed.resolved.time.reading == face("2027-11-07T01:30")
   expect parsed.resolved.time.offset() == offset and parsed.resolved.how == :repeated(choice)
   expect parsed.has_offset_changed() and parsed.written_offset == -6h
@@ -137,7 +133,7 @@ test "a reading that's now repeated, but never with its offset, goes by the poli
 
 test "a reading that's now skipped goes by the policy, and its offset counts as changed" {
   text = "2027-03-14T02:30-05:00[New_York]"
-  expect ZonedTime.parse(text, my_zones(), rejecting) fails Rejected.skipped(_, _)
+  expect ZonedTime.parse(text, my_zones(), strict) fails Rejected.skipped(_, _)
 
   (choice, expected) = each(
     (IfSkipped.earlier, "2027-03-14T01:30-05:00[New_York]"),
@@ -145,7 +141,7 @@ test "a reading that's now skipped goes by the policy, and its offset counts as 
     (IfSkipped.gap_end, "2027-03-14T03:00-04:00[New_York]"),
   )
 
-  parsed = ZonedTime.parse(text, my_zones(), Policy { ..rejecting, skipped: choice })
+  parsed = ZonedTime.parse(text, my_zones(), Policy { ..strict, skipped: choice })
   expect parsed.resolved.time.text() == expected and parsed.resolved.how == :skipped(choice)
   expect parsed.resolved.wanted == face("2027-03-14T02:30")
   expect parsed.has_offset_changed() and parsed.written_offset == -5h
@@ -153,15 +149,15 @@ test "a reading that's now skipped goes by the policy, and its offset counts as 
 
 test "a skipped reading that the policy would move out of the calendar is refused" {
   zone = one_change("End", 0s, "9999-12-31T23:00", 1h)
-  policy = Policy { ..rejecting, skipped: :later }
+  policy = Policy { ..strict, skipped: :later }
   expect ZonedTime.parse("9999-12-31T23:30+00:00[End]", [zone], policy) fails OutOfRange {}
 }
 
 test "any time comes back from its text" (reading: Reading, offset: Offset, name: Text) {
   // Whole minutes and whole seconds print in shorter forms.
   (step, offset_step) = (each(1, 1_000_000, 60_000_000), each(1, 1_000_000, 60_000_000))
-  zone = fixed(name, offset / offset_step * offset_step * 1us)
-  saved = ZonedTime.resolve(zone, Reading { micros: reading.micros / step * step }, rejecting).time
+  zone = always_at(offset / offset_step * offset_step * 1us, name)
+  saved = ZonedTime.resolve(zone, Reading { micros: reading.micros / step * step }, strict).time
   expect unchanged(saved.text(), [zone]) == saved
 }
 
@@ -190,12 +186,12 @@ test "a text with one character changed is refused unless it's still well formed
   changed = text[..at] + other + text[at + 1..]
 
   if fits(changed, form) {
-    expect ZonedTime.parse(changed, [], rejecting) fails ParseError.unknown_zone("UTC")
+    expect ZonedTime.parse(changed, [], strict) fails ParseError.unknown_zone("UTC")
   } else if other == "[" and text[at..] is ":01.5[UTC]" | ".5[UTC]" {
     // The offset ends after its minutes or its seconds, and the rest is part of the name.
-    expect ZonedTime.parse(changed, [], rejecting) fails ParseError.unknown_zone(name)
+    expect ZonedTime.parse(changed, [], strict) fails ParseError.unknown_zone(name)
       and name == text[at + 1..text.size - 1]
   } else {
-    expect ZonedTime.parse(changed, [], rejecting) fails ParseError.badly_formed
+    expect ZonedTime.parse(changed, [], strict) fails ParseError.badly_formed
   }
 }

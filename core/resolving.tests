@@ -1,7 +1,5 @@
-import ./samples { apia, face, new_york, one_change, utc }
+import ./samples { apia, face, new_york, one_change, strict, utc }
 import ./zones { Change, ZoneTable }
-
-const strict = Policy { skipped: :reject, repeated: :reject }
 
 test "a reading that happens once needs no choice" {
   resolved = ZonedTime.resolve(new_york(), face("2027-03-14T09:00"), strict)

@@ -1,11 +1,7 @@
-import ./samples { apia, face, new_york, one_change, sao_paulo, utc }
-
-const refuse_both = Policy { skipped: :reject, repeated: :reject }
+import ./samples { apia, face, new_york, one_change, sao_paulo, strict, utc }
 
 fn rounded_face(reading: Str, step: Step, direction: Direction) -> Text {
-  ZonedTime.at(Zone.utc(), utc(reading))
-    .round_clock(step, direction, refuse_both).time.reading
-    .text()
+  ZonedTime.at(Zone.utc(), utc(reading)).round_clock(step, direction, strict).time.reading.text()
 }
 
 test rounded_face {
@@ -21,31 +17,28 @@ test rounded_face {
 test "rounding goes by the local clock and not by UTC" {
   kathmandu = one_change("Kathmandu", 330m, "1985-12-31T18:30", 345m)
   start = ZonedTime.at(kathmandu, utc("2027-01-08T03:30"))
-  expect start.round_clock(1h, :down, refuse_both).time.reading == face("2027-01-08T09:00")
+  expect start.round_clock(1h, :down, strict).time.reading == face("2027-01-08T09:00")
   expect start.round_elapsed(1h, :down).reading == face("2027-01-08T09:00")
 }
 
 test "rounding into a gap asks the policy" {
   start = ZonedTime.at(new_york(), utc("2027-03-14T06:50"))
-  expect start.round_clock(1h, :up, refuse_both) fails Rejected.skipped(_, _)
-  end = start.round_clock(1h, :up, Policy { ..refuse_both, skipped: :gap_end })
+  expect start.round_clock(1h, :up, strict) fails Rejected.skipped(_, _)
+  end = start.round_clock(1h, :up, Policy { ..strict, skipped: :gap_end })
   expect end.time.reading == face("2027-03-14T03:00") and end.how == :skipped(:gap_end)
 }
 
 test "rounding can stay in its half of a repeated hour, and a round time doesn't move" {
   start = ZonedTime.at(new_york(), utc(each("2027-11-07T05:20", "2027-11-07T06:20")))
-  end = start.round_clock(15m, :down, Policy {
-    ..refuse_both,
-    repeated: :with_offset(start.offset()),
-  })
+  end = start.round_clock(15m, :down, Policy { ..strict, repeated: :with_offset(start.offset()) })
 
   expect end.time.elapsed_until(start) == 5m and end.how is :repeated(_)
-  expect end.time.round_clock(15m, :up, refuse_both).time == end.time
+  expect end.time.round_clock(15m, :up, strict).time == end.time
 }
 
 test "rounding up to the end of a repeated hour passes its second half, unless it's by elapsed time" {
   start = ZonedTime.at(new_york(), utc("2027-11-07T05:55"))
-  policy = Policy { ..refuse_both, repeated: :with_offset(start.offset()) }
+  policy = Policy { ..strict, repeated: :with_offset(start.offset()) }
   end = start.round_clock(15m, :nearest, policy)
   expect end.time.text() == "2027-11-07T02:00-05:00[New_York]" and end.how == :unique
   expect start.elapsed_until(end.time) == 65m
@@ -55,7 +48,7 @@ test "rounding up to the end of a repeated hour passes its second half, unless i
 test "elapsed rounding counts the hours that really passed" {
   start = ZonedTime.at(new_york(), utc("2027-03-14T13:00"))
   expect start.round_elapsed(6h, :down).reading == face("2027-03-14T07:00")
-  expect start.round_clock(6h, :down, refuse_both).time.reading == face("2027-03-14T06:00")
+  expect start.round_clock(6h, :down, strict).time.reading == face("2027-03-14T06:00")
 }
 
 test "the middle of a 23-hour day is half past twelve" {
@@ -73,14 +66,14 @@ test "rounding to a day copes with a missing midnight or date" {
 
 test "rounding up past the calendar is refused" {
   late = ZonedTime.at(Zone.utc(), utc("9999-12-31T23:30"))
-  expect late.round_clock(1h, :up, refuse_both) fails OutOfRange {}
+  expect late.round_clock(1h, :up, strict) fails OutOfRange {}
   expect late.round_to_day(:up) fails OutOfRange {}
 }
 
 test "rounding down stays in the calendar, in its first day and its last" {
   date = each("0000-01-01", "9999-12-31")
   late = ZonedTime.at(Zone.utc(), utc("{date}T23:30"))
-  expect late.round_clock(1h, :down, refuse_both).time.reading == face("{date}T23:00")
+  expect late.round_clock(1h, :down, strict).time.reading == face("{date}T23:00")
   expect late.round_elapsed(1h, :down).reading == face("{date}T23:00")
   expect late.round_to_day(:down).reading == face("{date}T00:00")
 }

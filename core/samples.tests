@@ -1,10 +1,14 @@
-// Zones and shorthands that the tests share.
+// Policies, zones and shorthands that the tests share.
 
 import time { Date, TimeOfDay }
 import ./plans { End, Plan }
 import ./reading { Reading }
 import ./yearly { YearlyChange, YearlyRule }
+import ./zoned { Policy }
 import ./zones { Change, Zone, ZoneTable }
+
+pub const usual = Policy { skipped: :later, repeated: :earlier }
+pub const strict = Policy { skipped: :reject, repeated: :reject }
 
 pub fn date(text: Str) -> Date { Date.parse(text) else panic("not a date: {text}") }
 
@@ -31,17 +35,24 @@ pub fn american_rule() -> YearlyRule {
   }
 }
 
+// README.md's table, which has New York's rule but none of its past changes.
+pub fn american_table(first_year: Int = 2007) -> ZoneTable {
+  rule = YearlyRule { ..american_rule(), first_year }
+  ZoneTable { name: "New_York", first_offset: -5h, rule }
+}
+
 // In 2027 the clocks go forward on March 14, and back on November 7.
 pub fn new_york() -> Zone {
-  Zone(ZoneTable {
-    name: "New_York",
-    first_offset: -5h,
-    changes: [
-      Change { at: utc("2006-04-02T07:00"), offset: -4h },
-      Change { at: utc("2006-10-29T06:00"), offset: -5h },
-    ],
-    rule: YearlyRule { ..american_rule(), first_year: 2007 },
-  })
+  changes: List<Change> = [
+    Change { at: utc("2006-04-02T07:00"), offset: -4h },
+    Change { at: utc("2006-10-29T06:00"), offset: -5h },
+  ]
+
+  Zone(ZoneTable { ..american_table(), changes })
+}
+
+pub fn always_at(offset: Duration, name: Str = "") -> Zone {
+  Zone(ZoneTable { name, first_offset: offset })
 }
 
 pub fn one_change(name: Str, before: Duration, utc_text: Str, after: Duration) -> Zone {

@@ -1,8 +1,5 @@
 import time { TimeOfDay }
-import ./samples { apia, daily, date, face, new_york, one_change, utc }
-import ./zones { ZoneTable }
-
-const usual = Policy { skipped: :later, repeated: :earlier }
+import ./samples { always_at, apia, daily, date, face, new_york, one_change, usual, utc }
 
 fn in_new_york(plan: Plan, policy: Policy = usual) -> Schedule {
   Schedule(new_york(), plan, policy)
@@ -34,7 +31,7 @@ test "a skipped reading doesn't move the next day's" {
 
 test "a revision resolves the wanted readings afresh" {
   schedule = in_new_york(daily("2027-03-13", "02:30", :count(3)))
-  revised = schedule.revise(Zone(ZoneTable { name: "Fixed", first_offset: -5h }))
+  revised = schedule.revise(always_at(-5h, "Fixed"))
   expect shown(revised.everything()) == """
     1 2027-03-13T02:30-05:00[Fixed] unique
     2 2027-03-14T02:30-05:00[Fixed] unique

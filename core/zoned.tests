@@ -1,5 +1,5 @@
 import time { Date }
-import ./samples { american_rule, apia, new_york, utc }
+import ./samples { always_at, american_rule, apia, new_york, utc }
 import ./yearly { YearlyRule }
 import ./zones { Change, ZoneTable }
 
@@ -31,14 +31,14 @@ test "two times are equal only if their instants, names and tables all are" {
 type OffsetMinutes = Int where -1440 < it < 1440
 
 test "another parser finds the instant in a time's text" (date: Date, minutes: OffsetMinutes) {
-  zone = Zone(ZoneTable { name: "Here", first_offset: minutes * 1m })
+  zone = always_at(minutes * 1m, "Here")
   instant = date.start_of_day() + 12h + 34m + 56s + 789us
   zoned = ZonedTime.at(zone, instant) catch _ { return }
   expect time.parse(zoned.text().trim_suffix("[Here]")) == instant
 }
 
 test "an offset's seconds are printed" {
-  monrovia = Zone(ZoneTable { name: "Monrovia", first_offset: -(44m + 30s) })
+  monrovia = always_at(-(44m + 30s), "Monrovia")
   expect ZonedTime.at(monrovia, Moment.epoch()).text() == "1969-12-31T23:15:30-00:44:30[Monrovia]"
 }
 

@@ -1,8 +1,5 @@
-import wallclock { ZoneTable }
-import ../core/samples { face, new_york, one_change }
+import ../core/samples { always_at, face, new_york, one_change, strict, usual }
 import ../tests/model { Era, Model, Sketch, reading }
-
-const usual = Policy { skipped: :later, repeated: :earlier }
 
 fn saved(booked: Resolved) -> Booking { json.decode<Booking>(json.encode(Booking(booked))) }
 
@@ -11,7 +8,7 @@ fn moved() -> Booking {
 }
 
 test "a moved booking comes back once its jump is dropped, though its text alone doesn't" {
-  revised = Zone(ZoneTable { name: "New_York", first_offset: -5h })
+  revised = always_at(-5h, "New_York")
   expect moved().text == "2027-03-14T03:30-04:00[New_York]"
 
   parsed = ZonedTime.parse(moved().text, [revised], usual)
@@ -23,7 +20,7 @@ test "a moved booking comes back once its jump is dropped, though its text alone
 
 test "a moved booking isn't rejected for the reading that it was moved to" {
   an_hour_later = one_change("New_York", -5h, "2027-03-14T08:00", -4h)
-  restored = moved().restore([an_hour_later], Policy { skipped: :reject, repeated: :reject })
+  restored = moved().restore([an_hour_later], strict)
   expect restored.time.text() == "2027-03-14T02:30-05:00[New_York]"
 }
 

@@ -1,18 +1,7 @@
 import time { TimeOfDay }
-import wallclock { Plan, Policy, YearlyRule, ZoneTable }
-import ../core/samples { american_rule, daily, utc }
+import wallclock { Plan, Policy }
+import ../core/samples { always_at, daily, new_york, usual, utc }
 import ../tests/model { Era, Model, Sketch, moment, reading }
-
-const usual = Policy { skipped: :later, repeated: :earlier }
-
-fn new_york() -> Zone {
-  rule = YearlyRule { ..american_rule(), first_year: 2007 }
-  Zone(ZoneTable { name: "New_York", first_offset: -5h, rule })
-}
-
-fn always_at(offset: Duration) -> Zone {
-  Zone(ZoneTable { name: "New_York", first_offset: offset })
-}
 
 fn numbers(entries: [Entry]) -> List<Int> { entries.map(entry => entry.number) }
 

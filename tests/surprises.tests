@@ -5,9 +5,7 @@ import wallclock {
   Change, Day, Entry, IfRepeated, Plan, Policy, Schedule, YearlyChange, YearlyRule, Zone, ZoneTable,
   ZonedTime,
 }
-import ../core/samples { daily, date, face, new_york, one_change, utc }
-
-const usual = Policy { skipped: :later, repeated: :earlier }
+import ../core/samples { always_at, daily, date, face, new_york, one_change, usual, utc }
 
 fn shown(zone: Zone, utc_text: Str) -> Text { ZonedTime.at(zone, utc(utc_text)).text() }
 
@@ -56,7 +54,7 @@ test "after a change of half an hour, a whole hour of elapsed time isn't one on 
 }
 
 test "revising uses the policy for a newly repeated reading, but reading back keeps the instant" {
-  summer_forever = Zone(ZoneTable { name: "New_York", first_offset: -4h })
+  summer_forever = always_at(-4h, "New_York")
   start = ZonedTime.at(summer_forever, utc("2027-11-07T05:30"))
   policy = Policy { ..usual, repeated: :later }
 

@@ -2,22 +2,18 @@
 
 import time { Date }
 import wallclock { Change, DayRule, Weekday, YearlyChange, YearlyRule, Zone, ZoneTable, ZonedTime }
+import ../core/samples { american_table, utc }
 
-fn instant(text: Str) -> Moment { time.parse(text) else panic("not a timestamp: {text}") }
+fn with_changes(changes: [YearlyChange]) -> ZoneTable {
+  ZoneTable { ..american_table(), rule: YearlyRule { changes, first_year: 2007 } }
+}
 
 // The clocks go forward on a Sunday of `month`, and back on a day of November.
-fn new_york(
-  first_year: Int = 2007,
-  month: Int = 3,
-  week: Int = 2,
-  back_on: DayRule = :nth(1, :sunday),
-) -> ZoneTable {
-  changes: List<YearlyChange> = [
+fn mistyped(month: Int = 3, week: Int = 2, back_on: DayRule = :nth(1, :sunday)) -> ZoneTable {
+  with_changes([
     YearlyChange { month, day: :nth(week, :sunday), at: 2h, offset: -4h },
     YearlyChange { month: 11, day: back_on, at: 2h, offset: -5h },
-  ]
-
-  ZoneTable { name: "New_York", first_offset: -5h, rule: YearlyRule { changes, first_year } }
+  ])
 }
 
 fn refusal(source: ZoneTable) -> Text? {
@@ -29,26 +25,26 @@ fn in_rule(fault: Str) -> Text { "the yearly rule can't be used: {fault}" }
 
 test "a rule is refused for its month" {
   month = each(13, 0, -1, 9_000_000_000_000_000_000)
-  expect refusal(new_york(month: month)) == in_rule("the month {month} isn't from 1 to 12")
+  expect refusal(mistyped(month: month)) == in_rule("the month {month} isn't from 1 to 12")
 }
 
 test "a rule is refused for its week" {
   week = each(0, 5, -9_000_000_000_000_000_000)
-  expect refusal(new_york(week: week)) == in_rule("the week {week} isn't from 1 to 4")
+  expect refusal(mistyped(week: week)) == in_rule("the week {week} isn't from 1 to 4")
 }
 
 test "a rule is refused for its day" {
   day = each(31, 32, 0, -1, Int.min_value(), Int.max_value())
   back_on = each(DayRule.fixed(day), DayRule.on_or_after(day, :sunday))
-  expect refusal(new_york(back_on: back_on))
+  expect refusal(mistyped(back_on: back_on))
     == in_rule("November doesn't have a day {day} every year")
 }
 
 test "a rule is refused for its first year, even if it has no changes" {
   first_year = each(-1, 10_000)
   expected = in_rule("the first year {first_year} isn't from 0 to 9999")
-  expect refusal(new_york(first_year)) == expected
-  expect refusal(ZoneTable { ..new_york(), rule: YearlyRule { changes: [], first_year } })
+  expect refusal(american_table(first_year)) == expected
+  expect refusal(ZoneTable { ..american_table(), rule: YearlyRule { changes: [], first_year } })
     == expected
 }
 
@@ -56,7 +52,7 @@ test "a rule may begin in the calendar's first year or its last" {
   (first_year, year, clock) =
     each((9999, "9998", "08:00-05:00"), (9999, "9999", "09:00-04:00"), (0, "0000", "09:00-04:00"))
 
-  expect ZonedTime.at(Zone(new_york(first_year)), instant("{year}-07-01T13:00:00Z")).text()
+  expect ZonedTime.at(Zone(american_table(first_year)), utc("{year}-07-01T13:00")).text()
     == "{year}-07-01T{clock}[New_York]"
 }
 
@@ -66,8 +62,8 @@ test "a rule may have a month, a week and a day that are at their limits" {
     YearlyChange { month: 12, day: :fixed(31), at: 2h, offset: -5h },
   ]
 
-  zone = Zone(ZoneTable { ..new_york(), rule: YearlyRule { changes, first_year: 2007 } })
-  (forward, back) = (instant("2027-01-24T07:00:00Z"), instant("2027-12-31T06:00:00Z"))
+  zone = Zone(with_changes(changes))
+  (forward, back) = (utc("2027-01-24T07:00"), utc("2027-12-31T06:00"))
   expect zone.offset_at(forward - 1us) == -5h and zone.offset_at(forward) == -4h
   expect zone.offset_at(back - 1us) == -4h and zone.offset_at(back) == -5h
 }
@@ -82,24 +78,24 @@ test "a listed change turns off the rule before it, so the years until then have
   }
 
   // README.md quotes these.
-  expect summers.size == 46 and summers[45].at == instant("2029-11-04T06:00:00Z")
-  expect summers[0].at == instant("2007-03-11T07:00:00Z")
-  expect summers[1].at == instant("2007-11-04T06:00:00Z")
+  expect summers.size == 46 and summers[45].at == utc("2029-11-04T06:00")
+  expect summers[0].at == utc("2007-03-11T07:00")
+  expect summers[1].at == utc("2007-11-04T06:00")
 
   (earlier, in_2027) = each((List<Change>(), "08:00-05:00"), (summers, "09:00-04:00"))
-  early_summer = Change { at: instant("2030-02-03T07:00:00Z"), offset: -4h }
-  zone = Zone(ZoneTable { ..new_york(), changes: earlier + [early_summer] })
+  early_summer = Change { at: utc("2030-02-03T07:00"), offset: -4h }
+  zone = Zone(ZoneTable { ..american_table(), changes: earlier + [early_summer] })
   (date, clock) =
     each(("2027-07-01", in_2027), ("2030-02-10", "09:00-04:00"), ("2031-07-01", "09:00-04:00"))
-  expect ZonedTime.at(zone, instant("{date}T13:00:00Z")).text() == "{date}T{clock}[New_York]"
+  expect ZonedTime.at(zone, utc("{date}T13:00")).text() == "{date}T{clock}[New_York]"
 }
 
 test "a time is equal to itself in a zone that's loaded again, unless the table has changed" {
-  noon = ZonedTime.at(Zone(new_york()), instant("2027-07-01T16:00:00Z"))
+  noon = ZonedTime.at(Zone(american_table()), utc("2027-07-01T16:00"))
   (source, is_equal) = each(
-    (new_york(), true),
-    (new_york(2008), false),
-    (ZoneTable { ..new_york(), name: "Toronto" }, false),
+    (american_table(), true),
+    (american_table(2008), false),
+    (ZoneTable { ..american_table(), name: "Toronto" }, false),
   )
 
   converted = noon.in_zone(Zone(source))
