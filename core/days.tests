@@ -1,7 +1,7 @@
-import ./samples { apia, face, havana, new_york, sao_paulo, st_johns, utc }
+import ./samples { apia, havana, new_york, reading_of, sao_paulo, st_johns, utc }
 import ./zones { Change, ZoneTable }
 
-fn day_in(zone: Zone, date: Str) -> Day { Day.on(zone, face("{date}T00:00").date()) }
+fn day_in(zone: Zone, date: Str) -> Day { Day.on(zone, reading_of("{date}T00:00").date()) }
 
 test "a day can have 23, 24 or 25 hours" {
   expect day_in(new_york(), "2027-03-14").length() == 23h
@@ -11,7 +11,7 @@ test "a day can have 23, 24 or 25 hours" {
 
 test "a day with no midnight starts at the jump" {
   day = day_in(sao_paulo(), "2017-10-15")
-  expect ZonedTime.at(sao_paulo(), day.start).reading == face("2017-10-15T01:00")
+  expect ZonedTime.at(sao_paulo(), day.start).reading == reading_of("2017-10-15T01:00")
   expect day.length() == 23h
 }
 
@@ -28,7 +28,7 @@ test "a skipped date is an empty day" {
 
 test "going back across midnight doesn't reopen the old day" {
   again = ZonedTime.at(st_johns(), utc("2010-11-07T03:00"))
-  expect again.reading == face("2010-11-06T23:30")
+  expect again.reading == reading_of("2010-11-06T23:30")
   expect Day.containing(again) == day_in(st_johns(), "2010-11-07")
 }
 

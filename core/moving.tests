@@ -1,4 +1,4 @@
-import ./samples { always_at, american_rule, apia, face, new_york, one_change, strict, utc }
+import ./samples { always_at, american_rule, apia, new_york, one_change, reading_of, strict, utc }
 import ./zones { ZoneTable }
 
 fn in_new_york(utc_text: Str) -> ZonedTime { ZonedTime.at(new_york(), utc(utc_text)) }
@@ -16,7 +16,7 @@ test "arithmetic that lands in a gap or a repeat asks the policy" {
   policy = Policy { skipped: :gap_end, repeated: :later }
   spring = in_new_york("2027-02-14T07:30").plus_clock(Span { months: 1 }, policy)
   expect spring.time.text() == "2027-03-14T03:00-04:00[New_York]"
-  expect spring.how == :skipped(:gap_end) and spring.wanted == face("2027-03-14T02:30")
+  expect spring.how == :skipped(:gap_end) and spring.wanted == reading_of("2027-03-14T02:30")
 
   start = in_new_york("2027-11-07T08:30")
   fall = start.minus_clock(Span { time: 2h }, policy)
@@ -74,7 +74,7 @@ test "a revision can keep the instant or the reading" {
 
   launch = meeting.revise(summer_forever, :instant)
   expect launch.time.text() == "2027-12-01T10:00-04:00[Revised]" and launch.how == :kept
-  expect launch.wanted == face("2027-12-01T10:00")
+  expect launch.wanted == reading_of("2027-12-01T10:00")
 
   dentist = meeting.revise(summer_forever, :reading(strict))
   expect dentist.time.text() == "2027-12-01T09:00-04:00[Revised]" and dentist.how == :unique
@@ -116,10 +116,10 @@ test "a revision of other years doesn't move a time in a repeated hour" {
 
 test "a revision keeps the reading that a time shows, and not the one that it was moved from" {
   policy = Policy { ..strict, skipped: :later }
-  booked = ZonedTime.resolve(new_york(), face("2027-03-14T02:30"), policy)
+  booked = ZonedTime.resolve(new_york(), reading_of("2027-03-14T02:30"), policy)
   winter_forever = always_at(-5h, "Revised")
   expect booked.time.revise(winter_forever, :reading(policy)).time.reading
-    == face("2027-03-14T03:30")
+    == reading_of("2027-03-14T03:30")
   expect ZonedTime.resolve(winter_forever, booked.wanted, policy).time.reading == booked.wanted
 }
 

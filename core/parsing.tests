@@ -1,4 +1,4 @@
-import ./samples { always_at, face, new_york, one_change, strict, utc }
+import ./samples { always_at, new_york, one_change, reading_of, strict, utc }
 import ./timeline { Offset }
 
 fn my_zones() -> List<Zone> { [Zone.utc(), new_york()] }
@@ -126,7 +126,7 @@ test "a reading that's now repeated, but never with its offset, goes by the poli
 
   (choice, offset) = each((IfRepeated.earlier, -4h), (IfRepeated.later, -5h))
   parsed = ZonedTime.parse(text, my_zones(), Policy { ..strict, repeated: choice })
-  expect parsed.resolved.time.reading == face("2027-11-07T01:30")
+  expect parsed.resolved.time.reading == reading_of("2027-11-07T01:30")
   expect parsed.resolved.time.offset() == offset and parsed.resolved.how == :repeated(choice)
   expect parsed.has_offset_changed() and parsed.written_offset == -6h
 }
@@ -143,7 +143,7 @@ test "a reading that's now skipped goes by the policy, and its offset counts as 
 
   parsed = ZonedTime.parse(text, my_zones(), Policy { ..strict, skipped: choice })
   expect parsed.resolved.time.text() == expected and parsed.resolved.how == :skipped(choice)
-  expect parsed.resolved.wanted == face("2027-03-14T02:30")
+  expect parsed.resolved.wanted == reading_of("2027-03-14T02:30")
   expect parsed.has_offset_changed() and parsed.written_offset == -5h
 }
 

@@ -1,6 +1,6 @@
-import ./samples { daily, date, face }
+import ./samples { daily, date, reading_of }
 
-fn slot(number: Size, wanted: Str) -> Slot { Slot { number, wanted: face(wanted) } }
+fn slot(number: Size, wanted: Str) -> Slot { Slot { number, wanted: reading_of(wanted) } }
 
 fn all_given(plan: Plan) -> List<Slot> {
   series = Series(plan)
@@ -51,7 +51,7 @@ test "a search passes over cancelled dates from any of their entries" {
 
 test "the entries before a face are counted" {
   series = Series(daily("2027-01-01"))
-  second = face("2027-01-02T09:00").micros
+  second = reading_of("2027-01-02T09:00").micros
   expect series.count_before(Int.min_value()) == 0
   expect series.count_before(second) == 1 and series.count_before(second + 1) == 2
   expect series.count_before(Int.max_value()) == 2_912_078

@@ -1,5 +1,5 @@
 import json
-import ./samples { face }
+import ./samples { reading_of }
 
 test "a reading prints as it was written" {
   text = each(
@@ -48,7 +48,7 @@ test "a reading is read as another implementation writes it" (reading: Reading) 
 
 test "a fraction of any length is part of the calendar's last second" {
   digits = each(1..=6)
-  reading = face("9999-12-31T23:59:59.{"9".repeat(digits)}")
+  reading = reading_of("9999-12-31T23:59:59.{"9".repeat(digits)}")
   expect reading.micros == last_micros + 1 - 10.pow(6 - digits)
 }
 
@@ -67,7 +67,7 @@ test "a reading keeps its date and time of day" (date: Date, time_of_day: TimeOf
 expect Reading.from_micros(first_micros - 1) fails OutOfRange {}
 expect Reading.from_micros(last_micros + 1) fails OutOfRange {}
 
-fn after(start: Str, span: Span) -> Text { face(start).plus(span).text() }
+fn after(start: Str, span: Span) -> Text { reading_of(start).plus(span).text() }
 
 test after {
   "2027-12-31T23:30", Span { time: 1h }             => "2028-01-01T00:30"
@@ -93,18 +93,18 @@ test "subtracting a span adds its opposite" (start: Reading, years: i8, months: 
 test "a span that leaves the calendar is refused" {
   huge = each(Int.min_value(), Int.max_value(), 4_000_000)
   span = each(Span { years: huge }, Span { months: huge }, Span { days: huge })
-  expect face("2027-01-01T00:00").plus(span) fails OutOfRange {}
-  expect face("2027-01-01T00:00").minus(span) fails OutOfRange {}
+  expect reading_of("2027-01-01T00:00").plus(span) fails OutOfRange {}
+  expect reading_of("2027-01-01T00:00").minus(span) fails OutOfRange {}
 }
 
 test "the span between two readings has one sign" {
-  (early, late) = (face("2027-03-13T09:00"), face("2027-03-15T08:00"))
+  (early, late) = (reading_of("2027-03-13T09:00"), reading_of("2027-03-15T08:00"))
   expect early.until(late) == Span { days: 1, time: 23h }
   expect late.until(early) == Span { days: -1, time: -23h }
 }
 
 test "a span is refused if its months leave the calendar, even if its days would come back" {
-  start = face("9999-12-15T09:00")
+  start = reading_of("9999-12-15T09:00")
   expect start.plus(Span { months: 1, days: -31 }) fails OutOfRange {}
-  expect start.plus(Span { years: 1, months: -12, days: 1 }) == face("9999-12-16T09:00")
+  expect start.plus(Span { years: 1, months: -12, days: 1 }) == reading_of("9999-12-16T09:00")
 }

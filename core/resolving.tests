@@ -1,8 +1,8 @@
-import ./samples { apia, face, new_york, one_change, strict, utc }
+import ./samples { apia, new_york, one_change, reading_of, strict, utc }
 import ./zones { Change, ZoneTable }
 
 test "a reading that happens once needs no choice" {
-  resolved = ZonedTime.resolve(new_york(), face("2027-03-14T09:00"), strict)
+  resolved = ZonedTime.resolve(new_york(), reading_of("2027-03-14T09:00"), strict)
   expect resolved.time.text() == "2027-03-14T09:00-04:00[New_York]" and resolved.how == :unique
 }
 
@@ -13,7 +13,7 @@ test "a skipped reading goes where the policy says" {
     (IfSkipped.gap_end, "2027-03-14T03:00-04:00[New_York]"),
   )
 
-  wanted = face("2027-03-14T02:30")
+  wanted = reading_of("2027-03-14T02:30")
   resolved = ZonedTime.resolve(new_york(), wanted, Policy { ..strict, skipped: choice })
   expect resolved.time.text() == expected
   expect resolved.how == :skipped(choice) and resolved.wanted == wanted
@@ -27,14 +27,14 @@ test "a repeated reading is the one that the policy says" {
     (IfRepeated.with_offset(-5h), -5h),
   )
 
-  wanted = face("2027-11-07T01:30")
+  wanted = reading_of("2027-11-07T01:30")
   resolved = ZonedTime.resolve(new_york(), wanted, Policy { ..strict, repeated: choice })
   expect resolved.time.reading == wanted and resolved.time.offset() == expected
   expect resolved.how == :repeated(choice)
 }
 
 test "a rejected gap says when the clock jumps, and between which offsets" {
-  wanted = face("2027-03-14T02:30")
+  wanted = reading_of("2027-03-14T02:30")
   gap = Gap { at: utc("2027-03-14T07:00"), offset_before: -5h, offset_after: -4h }
   expect ZonedTime.resolve(new_york(), wanted, strict) fails Rejected.skipped(reading, found)
     and reading == wanted
@@ -42,7 +42,7 @@ test "a rejected gap says when the clock jumps, and between which offsets" {
 }
 
 test "a rejected repeat lists its instants, earliest first" {
-  wanted = face("2027-11-07T01:30")
+  wanted = reading_of("2027-11-07T01:30")
   instants: List<Moment> = [utc("2027-11-07T05:30"), utc("2027-11-07T06:30")]
   policy = Policy { skipped: :later, repeated: each(IfRepeated.reject, :with_offset(-6h)) }
   expect ZonedTime.resolve(new_york(), wanted, policy) fails Rejected.repeated(reading, found)
@@ -52,7 +52,7 @@ test "a rejected repeat lists its instants, earliest first" {
 
 test "a reading in a skipped day moves by the whole day" {
   resolved =
-    ZonedTime.resolve(apia(), face("2011-12-30T09:00"), Policy { ..strict, skipped: :later })
+    ZonedTime.resolve(apia(), reading_of("2011-12-30T09:00"), Policy { ..strict, skipped: :later })
   expect resolved.time.text() == "2011-12-31T09:00+14:00[Apia]"
 }
 
@@ -60,19 +60,19 @@ test "a jump off the end of the calendar is refused" {
   changes: List<Change> = [Change { at: utc("9999-12-31T23:00"), offset: 1h }]
   zone = Zone(ZoneTable { name: "", first_offset: 0s, changes })
   policy = Policy { ..strict, skipped: :later }
-  expect ZonedTime.resolve(zone, face("9999-12-31T23:30"), policy) fails OutOfRange {}
+  expect ZonedTime.resolve(zone, reading_of("9999-12-31T23:30"), policy) fails OutOfRange {}
 }
 
 test "a jump at either end of the calendar is refused only by the choices that leave it" {
   first = one_change("", 0s, "0000-01-01T00:10", 1h)
-  early = face("0000-01-01T00:30")
+  early = reading_of("0000-01-01T00:30")
   expect ZonedTime.resolve(first, early, Policy { ..strict, skipped: :earlier }) fails OutOfRange {}
   expect ZonedTime.resolve(first, early, Policy { ..strict, skipped: :later }).time.reading
-    == face("0000-01-01T01:30")
+    == reading_of("0000-01-01T01:30")
 
   last = one_change("", 0s, "9999-12-31T22:50", 1h)
-  late = face("9999-12-31T23:30")
+  late = reading_of("9999-12-31T23:30")
   expect ZonedTime.resolve(last, late, Policy { ..strict, skipped: :later }) fails OutOfRange {}
   expect ZonedTime.resolve(last, late, Policy { ..strict, skipped: :gap_end }).time.reading
-    == face("9999-12-31T23:50")
+    == reading_of("9999-12-31T23:50")
 }

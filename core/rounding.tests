@@ -1,10 +1,10 @@
-import ./samples { apia, face, new_york, one_change, sao_paulo, strict, utc }
+import ./samples { apia, new_york, one_change, reading_of, sao_paulo, strict, utc }
 
-fn rounded_face(reading: Str, step: Step, direction: Direction) -> Text {
+fn rounded_reading(reading: Str, step: Step, direction: Direction) -> Text {
   ZonedTime.at(Zone.utc(), utc(reading)).round_clock(step, direction, strict).time.reading.text()
 }
 
-test rounded_face {
+test rounded_reading {
   "2027-01-08T09:07:29", 15m, :nearest => "2027-01-08T09:00"
   "2027-01-08T09:07:30", 15m, :nearest => "2027-01-08T09:15"
   "2027-01-08T09:15", 15m, :up         => "2027-01-08T09:15"
@@ -17,15 +17,15 @@ test rounded_face {
 test "rounding goes by the local clock and not by UTC" {
   kathmandu = one_change("Kathmandu", 330m, "1985-12-31T18:30", 345m)
   start = ZonedTime.at(kathmandu, utc("2027-01-08T03:30"))
-  expect start.round_clock(1h, :down, strict).time.reading == face("2027-01-08T09:00")
-  expect start.round_elapsed(1h, :down).reading == face("2027-01-08T09:00")
+  expect start.round_clock(1h, :down, strict).time.reading == reading_of("2027-01-08T09:00")
+  expect start.round_elapsed(1h, :down).reading == reading_of("2027-01-08T09:00")
 }
 
 test "rounding into a gap asks the policy" {
   start = ZonedTime.at(new_york(), utc("2027-03-14T06:50"))
   expect start.round_clock(1h, :up, strict) fails Rejected.skipped(_, _)
   end = start.round_clock(1h, :up, Policy { ..strict, skipped: :gap_end })
-  expect end.time.reading == face("2027-03-14T03:00") and end.how == :skipped(:gap_end)
+  expect end.time.reading == reading_of("2027-03-14T03:00") and end.how == :skipped(:gap_end)
 }
 
 test "rounding can stay in its half of a repeated hour, and a round time doesn't move" {
@@ -47,21 +47,21 @@ test "rounding up to the end of a repeated hour passes its second half, unless i
 
 test "elapsed rounding counts the hours that really passed" {
   start = ZonedTime.at(new_york(), utc("2027-03-14T13:00"))
-  expect start.round_elapsed(6h, :down).reading == face("2027-03-14T07:00")
-  expect start.round_clock(6h, :down, strict).time.reading == face("2027-03-14T06:00")
+  expect start.round_elapsed(6h, :down).reading == reading_of("2027-03-14T07:00")
+  expect start.round_clock(6h, :down, strict).time.reading == reading_of("2027-03-14T06:00")
 }
 
 test "the middle of a 23-hour day is half past twelve" {
   middle = ZonedTime.at(new_york(), utc("2027-03-14T16:30"))
-  expect middle.minus_elapsed(1us).round_to_day(:nearest).reading == face("2027-03-14T00:00")
-  expect middle.round_to_day(:nearest).reading == face("2027-03-15T00:00")
+  expect middle.minus_elapsed(1us).round_to_day(:nearest).reading == reading_of("2027-03-14T00:00")
+  expect middle.round_to_day(:nearest).reading == reading_of("2027-03-15T00:00")
 }
 
 test "rounding to a day copes with a missing midnight or date" {
   noon = ZonedTime.at(sao_paulo(), utc("2017-10-15T14:00"))
-  expect noon.round_to_day(:down).reading == face("2017-10-15T01:00")
+  expect noon.round_to_day(:down).reading == reading_of("2017-10-15T01:00")
   eve = ZonedTime.at(apia(), utc("2011-12-30T00:00"))
-  expect eve.round_to_day(:up).reading == face("2011-12-31T00:00")
+  expect eve.round_to_day(:up).reading == reading_of("2011-12-31T00:00")
 }
 
 test "rounding up past the calendar is refused" {
@@ -73,9 +73,9 @@ test "rounding up past the calendar is refused" {
 test "rounding down stays in the calendar, in its first day and its last" {
   date = each("0000-01-01", "9999-12-31")
   late = ZonedTime.at(Zone.utc(), utc("{date}T23:30"))
-  expect late.round_clock(1h, :down, strict).time.reading == face("{date}T23:00")
-  expect late.round_elapsed(1h, :down).reading == face("{date}T23:00")
-  expect late.round_to_day(:down).reading == face("{date}T00:00")
+  expect late.round_clock(1h, :down, strict).time.reading == reading_of("{date}T23:00")
+  expect late.round_elapsed(1h, :down).reading == reading_of("{date}T23:00")
+  expect late.round_to_day(:down).reading == reading_of("{date}T00:00")
 }
 
 expect Step.of(0s) is none and Step.of(1us) == 1us

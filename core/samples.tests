@@ -12,10 +12,10 @@ pub const strict = Policy { skipped: :reject, repeated: :reject }
 
 pub fn date(text: Str) -> Date { Date.parse(text) else panic("not a date: {text}") }
 
-pub fn face(text: Str) -> Reading { Reading.parse(text) else panic("not a reading: {text}") }
+pub fn reading_of(text: Str) -> Reading { Reading.parse(text) else panic("not a reading: {text}") }
 
 // The instant at which UTC shows this reading.
-pub fn utc(text: Str) -> Moment { Moment.epoch() + face(text).micros * 1us }
+pub fn utc(text: Str) -> Moment { Moment.epoch() + reading_of(text).micros * 1us }
 
 pub fn daily(first: Str, times: Str = "09:00", end: End? = none) -> Plan {
   Plan {

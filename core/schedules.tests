@@ -1,5 +1,5 @@
 import time { TimeOfDay }
-import ./samples { always_at, apia, daily, date, face, new_york, one_change, usual, utc }
+import ./samples { always_at, apia, daily, date, new_york, one_change, reading_of, usual, utc }
 
 fn in_new_york(plan: Plan, policy: Policy = usual) -> Schedule {
   Schedule(new_york(), plan, policy)
@@ -21,7 +21,7 @@ fn shown(entries: [Entry]) -> Text {
 
 test "a skipped reading doesn't move the next day's" {
   entries = in_new_york(daily("2027-03-13", "02:30", :count(3))).everything()
-  expect entries[1].wanted == face("2027-03-14T02:30")
+  expect entries[1].wanted == reading_of("2027-03-14T02:30")
   expect shown(entries) == """
     1 2027-03-13T02:30-05:00[New_York] unique
     2 2027-03-14T03:30-04:00[New_York] skipped(later)
@@ -47,7 +47,7 @@ test "a rejected entry is due at its jump, and the others are unaffected" {
   expect entries.size == 3 and entries[0] == as_usual[0] and entries[2] == as_usual[2]
   expect entries[1].number == 2 and entries[1].due == jump
   expect entries[1].outcome is :rejected(:skipped(reading, gap))
-    and reading == face("2027-03-14T02:30")
+    and reading == reading_of("2027-03-14T02:30")
     and gap.at == jump
 }
 

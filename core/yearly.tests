@@ -1,4 +1,4 @@
-import ./samples { american_rule, face, new_york, utc }
+import ./samples { american_rule, new_york, reading_of, utc }
 import ./zones { Change, Zone, ZoneTable }
 
 fn zone_with(changes: [YearlyChange]) -> Zone {
@@ -11,8 +11,8 @@ test "the rule holds in its first cycle, at the seam, and to the end of the cale
   expect zone.offset_at(spring - 1us) == -5h and zone.offset_at(spring) == -4h
 }
 
-expect new_york().locate(face("2407-03-11T02:30")) is :skipped(_)
-expect new_york().locate(face("9999-11-07T01:30")) is :repeated(_)
+expect new_york().locate(reading_of("2407-03-11T02:30")) is :skipped(_)
+expect new_york().locate(reading_of("9999-11-07T01:30")) is :repeated(_)
 
 test "the rule waits for the table's last change, and for its own first year" {
   changes: List<Change> = [Change { at: utc("2020-06-01T00:00"), offset: -4h }]

@@ -1,10 +1,10 @@
-import ../core/samples { always_at, face, new_york, one_change, strict, usual }
+import ../core/samples { always_at, new_york, one_change, reading_of, strict, usual }
 import ../tests/model { Era, Model, Sketch, reading }
 
 fn saved(booked: Resolved) -> Booking { json.decode<Booking>(json.encode(Booking(booked))) }
 
 fn moved() -> Booking {
-  saved(ZonedTime.resolve(new_york(), face("2027-03-14T02:30"), usual))
+  saved(ZonedTime.resolve(new_york(), reading_of("2027-03-14T02:30"), usual))
 }
 
 test "a moved booking comes back once its jump is dropped, though its text alone doesn't" {
@@ -25,8 +25,11 @@ test "a moved booking isn't rejected for the reading that it was moved to" {
 }
 
 test "a booking stays in its half of a repeated hour" {
-  booked =
-    ZonedTime.resolve(new_york(), face("2027-11-07T01:30"), Policy { ..usual, repeated: :later })
+  booked = ZonedTime.resolve(new_york(), reading_of("2027-11-07T01:30"), Policy {
+    ..usual,
+    repeated: :later,
+  })
+
   expect saved(booked).restore([new_york()], usual).time == booked.time
 }
 

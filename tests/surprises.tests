@@ -5,7 +5,7 @@ import wallclock {
   Change, Day, Entry, IfRepeated, Plan, Policy, Schedule, YearlyChange, YearlyRule, Zone, ZoneTable,
   ZonedTime,
 }
-import ../core/samples { always_at, daily, date, face, new_york, one_change, usual, utc }
+import ../core/samples { always_at, daily, date, new_york, one_change, reading_of, usual, utc }
 
 fn shown(zone: Zone, utc_text: Str) -> Text { ZonedTime.at(zone, utc(utc_text)).text() }
 
@@ -40,14 +40,14 @@ test "rounding down by the clock can give a later instant" {
   expect start.text() == "2027-03-14T03:10-04:00[New_York]"
   end = start.round_clock(50m, :down, usual)
   expect end.time.text() == "2027-03-14T03:30-04:00[New_York]" and end.how == :skipped(:later)
-  expect end.wanted == face("2027-03-14T02:30")
+  expect end.wanted == reading_of("2027-03-14T02:30")
 }
 
 test "after a change of half an hour, a whole hour of elapsed time isn't one on the clock" {
   lord_howe = one_change("Lord_Howe", 10h + 30m, "2027-10-02T15:30", 11h)
   expect Day.on(lord_howe, date("2027-10-03")).length() == 23h + 30m
 
-  nine = ZonedTime.resolve(lord_howe, face("2027-10-03T09:00"), usual).time
+  nine = ZonedTime.resolve(lord_howe, reading_of("2027-10-03T09:00"), usual).time
   expect nine.round_elapsed(1h, :down).text() == "2027-10-03T08:30+11:00[Lord_Howe]"
   by_clock = nine.round_clock(1h, :down, usual)
   expect by_clock.time == nine and by_clock.how == :kept
@@ -87,7 +87,7 @@ test "only its offset picks the middle one of a reading that happens three times
     (IfRepeated.with_offset(-1h), "2027-01-01T01:30"),
   )
 
-  resolved = ZonedTime.resolve(zone, face("2027-01-01T00:30"), Policy { ..usual, repeated })
+  resolved = ZonedTime.resolve(zone, reading_of("2027-01-01T00:30"), Policy { ..usual, repeated })
   expect resolved.time.instant == utc(expected)
 }
 
