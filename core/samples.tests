@@ -55,6 +55,10 @@ pub fn always_at(offset: Duration, name: Str = "") -> Zone {
   Zone(ZoneTable { name, first_offset: offset })
 }
 
+pub fn zone_with(changes: [YearlyChange]) -> Zone {
+  Zone(ZoneTable { name: "", first_offset: 0s, rule: YearlyRule { changes } })
+}
+
 pub fn one_change(name: Str, before: Duration, utc_text: Str, after: Duration) -> Zone {
   Zone(ZoneTable {
     name,

@@ -192,24 +192,3 @@ test "stepping through a dense schedule is quick, thousands of years on" {
       == [(2_912_077 * 86_400 + second + 1, start + second * 1s)]
   }
 }
-
-fn refusal(plan: Plan) -> Text {
-  _ = Schedule(Zone.utc(), plan, usual) catch reason { return "{reason}" }
-  "it's accepted"
-}
-
-test "a refusal names the fault" {
-  plan = daily("2027-03-03")
-  expect refusal(Plan { ..plan, pattern: :days(0) })
-    == "the pattern can't be used: the interval 0 is less than 1"
-  expect refusal(Plan { ..plan, pattern: :months(1, :fixed(32)) })
-    == "the pattern can't be used: the day 32 isn't from 1 to 31"
-  expect refusal(Plan { ..plan, pattern: :months(1, :nth(5, :friday)) })
-    == "the pattern can't be used: the week 5 isn't from 1 to 4"
-  expect refusal(Plan { ..plan, pattern: :weeks(1, []) })
-    == "the pattern can't be used: it has no weekdays"
-  expect refusal(Plan { ..plan, times: [] }) == "there are no times of day"
-  expect refusal(Plan { ..plan, end: :count(0) }) == "the count 0 is less than 1"
-  expect refusal(Plan { ..plan, end: :last_date(date("2027-03-02")) })
-    == "the last date, 2027-03-02, is before the first"
-}

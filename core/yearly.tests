@@ -1,9 +1,6 @@
-import ./samples { american_rule, new_york, reading_of, utc }
+import ./samples { american_rule, american_table, new_york, reading_of, utc, zone_with }
 import ./zones { Change, Zone, ZoneTable }
-
-fn zone_with(changes: [YearlyChange]) -> Zone {
-  Zone(ZoneTable { name: "", first_offset: 0s, rule: YearlyRule { changes } })
-}
+import ./zoned { ZonedTime }
 
 test "the rule holds in its first cycle, at the seam, and to the end of the calendar" {
   zone = new_york()
@@ -23,6 +20,28 @@ test "the rule waits for the table's last change, and for its own first year" {
   delayed = Zone(ZoneTable { ..source, rule: YearlyRule { ..american_rule(), first_year: 2030 } })
   expect delayed.offset_at(utc("2029-12-01T00:00")) == -4h
   expect delayed.offset_at(utc("2030-12-01T00:00")) == -5h
+}
+
+fn sunday_from(date: Date) -> Moment { date.start_of_day() + (7 - date.weekday()) * 24h }
+
+test "a listed change turns off the rule before it, so the years until then have to be listed" {
+  var summers = List<Change>()
+  for year in 2007..=2029 {
+    summers.push(Change { at: sunday_from(Date { year, month: 3, day: 8 }) + 7h, offset: -4h })
+    summers.push(Change { at: sunday_from(Date { year, month: 11, day: 1 }) + 6h, offset: -5h })
+  }
+
+  // README.md quotes these.
+  expect summers.size == 46 and summers[45].at == utc("2029-11-04T06:00")
+  expect summers[0].at == utc("2007-03-11T07:00")
+  expect summers[1].at == utc("2007-11-04T06:00")
+
+  (earlier, in_2027) = each((List<Change>(), "08:00-05:00"), (summers, "09:00-04:00"))
+  early_summer = Change { at: utc("2030-02-03T07:00"), offset: -4h }
+  zone = Zone(ZoneTable { ..american_table(), changes: earlier + [early_summer] })
+  (date, clock) =
+    each(("2027-07-01", in_2027), ("2030-02-10", "09:00-04:00"), ("2031-07-01", "09:00-04:00"))
+  expect ZonedTime.at(zone, utc("{date}T13:00")).text() == "{date}T{clock}[New_York]"
 }
 
 test "a change that spills into the next year still follows the table" {
@@ -57,7 +76,7 @@ fn day_by_search(rule: DayRule, first: Date) -> Date {
 
 type InnerYear = Int where 1 <= it <= 9998
 
-// A generated DayRule would mostly be refused for its number, which tests/tables.tests covers.
+// A generated DayRule would mostly be refused for its number, which tests/refusals.tests covers.
 type RangedDay =
   | fixed(time.Day)
   | nth(Week, Weekday)
@@ -95,21 +114,6 @@ test "any day rule falls on the calendar's day" (
 
 test "a rule with no changes leaves the offset alone" {
   expect zone_with([]).offset_at(utc("2027-07-01T00:00")) == 0s
-}
-
-test "a rule that can't be followed every year is refused" {
-  change = YearlyChange { month: 2, day: :last(:sunday), at: 2h, clock: :utc, offset: 1h }
-  expect zone_with([YearlyChange { ..change, day: :fixed(29) }]) fails :bad_rule(
-    :no_such_day(2, 29)
-  )
-  expect zone_with([YearlyChange { ..change, at: -169h }]) fails :bad_rule(:time_too_far(_))
-  expect zone_with([YearlyChange { ..change, offset: 24h }]) fails :bad_rule(:offset_too_large(_))
-  expect zone_with([change, change]) fails :bad_rule(:changes_collide(_))
-
-  // These two only meet in the years when the last Sunday is the 22nd.
-  expect zone_with([YearlyChange { ..change, day: :fixed(22) }, change]) fails :bad_rule(
-    :changes_collide(_)
-  )
 }
 
 type AnyOffset = Duration where -24h < it < 24h
@@ -213,22 +217,4 @@ test "a first change keeps its usual time, if the table's clock wouldn't reach i
   usual = utc("2027-03-01T02:00")
   expect zone.offset_at(usual - 1us) == first_offset and zone.offset_at(usual) == 1h
   expect zone.offset_at(usual + 3h) == 0s
-}
-
-test "changes that don't happen in the order of their written times are refused" {
-  // At +10:00, 02:00 on the wall is nine hours before 01:00 in UTC.
-  on_wall = YearlyChange { month: 3, day: :fixed(1), at: 2h, offset: 11h }
-  in_utc = YearlyChange { month: 3, day: :fixed(1), at: 1h, clock: :utc, offset: 10h }
-  expect zone_with([on_wall, in_utc]) fails :bad_rule(:changes_collide(_))
-
-  spilling = YearlyChange { month: 12, day: :fixed(31), at: 96h, offset: 1h }
-  passed = YearlyChange { month: 1, day: :fixed(2), at: 0s, offset: 0s }
-  expect zone_with([passed, spilling]) fails :bad_rule(:changes_collide(_))
-}
-
-test "changes with the same written time have to happen as they're listed" {
-  on_wall = YearlyChange { month: 3, day: :fixed(1), at: 2h, offset: 11h }
-  in_utc = YearlyChange { ..on_wall, clock: :utc, offset: 10h }
-  expect zone_with([on_wall, in_utc]).offset_at(utc("2027-03-01T00:00")) == 11h
-  expect zone_with([in_utc, on_wall]) fails :bad_rule(:changes_collide(_))
 }

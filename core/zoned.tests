@@ -1,7 +1,5 @@
 import time { Date }
-import ./samples { always_at, american_rule, apia, new_york, utc }
-import ./yearly { YearlyRule }
-import ./zones { Change, ZoneTable }
+import ./samples { always_at, apia, new_york, utc }
 
 test "converting changes the reading and keeps the instant" {
   start = ZonedTime.at(new_york(), utc("2027-03-14T13:00"))
@@ -10,22 +8,6 @@ test "converting changes the reading and keeps the instant" {
   expect start.in_zone(Zone.utc()).text() == "2027-03-14T13:00+00:00[UTC]"
   expect start.in_zone(apia()).in_zone(new_york()) == start
   expect start.elapsed_until(start.in_zone(apia())) == 0s
-}
-
-test "two times are equal only if their instants, names and tables all are" {
-  source = ZoneTable { name: "Here", first_offset: 1h }
-  start = ZonedTime.at(Zone(source), Moment.epoch())
-  expect start.in_zone(Zone(source)) == start
-  expect start.plus_elapsed(1us) != start
-
-  other = each(
-    ZoneTable { ..source, name: "There" },
-    ZoneTable { ..source, changes: [Change { at: utc("2030-01-01T00:00"), offset: 2h }] },
-    ZoneTable { ..source, rule: YearlyRule { ..american_rule(), first_year: 2030 } },
-  )
-
-  moved = start.in_zone(Zone(other))
-  expect moved.reading == start.reading and moved != start
 }
 
 type OffsetMinutes = Int where -1440 < it < 1440

@@ -31,16 +31,3 @@ test "the hour that's gained in fall happens twice" {
 }
 
 expect apia().locate(reading_of("2011-12-30T12:00")) is :skipped(_)
-
-test "an offset of a day or more is refused" {
-  offset = each(24h, -24h)
-  expect Zone(ZoneTable { name: "", first_offset: offset }) fails :offset_too_large(_)
-  changes: List<Change> = [Change { at: Moment.epoch(), offset }]
-  expect Zone(ZoneTable { name: "", first_offset: 0s, changes }) fails :offset_too_large(_)
-}
-
-test "changes that tie or go backward are refused" {
-  first = Change { at: Moment.epoch(), offset: 1h }
-  changes: List<Change> = [first, Change { at: first.at - each(0s, 1us), offset: 2h }]
-  expect Zone(ZoneTable { name: "", first_offset: 0s, changes }) fails :change_out_of_order(1)
-}

@@ -1,7 +1,9 @@
+// The wording of each kind of failure.
+
 import wallclock {
-  Gap, OutOfRange, ParseError, Reading, Rejected, RuleError, YearlyChange, YearlyRule, Zone,
-  ZoneError, ZoneTable,
+  Gap, OutOfRange, ParseError, Plan, Reading, Rejected, RuleError, Schedule, Zone, ZoneError,
 }
+import ../core/samples { daily, date, usual }
 
 test "a table's faults are explained" {
   expect "{ZoneError.offset_too_large(24h)}" == "the offset 86400s is 24 hours or more from UTC"
@@ -17,18 +19,25 @@ test "a table's faults are explained" {
       + "or don't happen in the order of their written times"
 }
 
-test "a rule that's refused for its written order is told so" {
-  // Every year, the change on the wall clock is nine hours before the one in UTC.
-  changes: List<YearlyChange> = [
-    YearlyChange { month: 3, day: :fixed(1), at: 2h, offset: 11h },
-    YearlyChange { month: 3, day: :fixed(1), at: 1h, clock: :utc, offset: 10h },
-  ]
+fn refusal(plan: Plan) -> Text {
+  _ = Schedule(Zone.utc(), plan, usual) catch reason { return "{reason}" }
+  "it's accepted"
+}
 
-  rule = YearlyRule { changes, first_year: 2027 }
-  expect Zone(ZoneTable { name: "", first_offset: 10h, rule }) fails :bad_rule(reason)
-    and "{reason}"
-      == "in the year 2027, its changes coincide, swap places "
-        + "or don't happen in the order of their written times"
+test "a plan's faults are explained" {
+  plan = daily("2027-03-03")
+  expect refusal(Plan { ..plan, pattern: :days(0) })
+    == "the pattern can't be used: the interval 0 is less than 1"
+  expect refusal(Plan { ..plan, pattern: :months(1, :fixed(32)) })
+    == "the pattern can't be used: the day 32 isn't from 1 to 31"
+  expect refusal(Plan { ..plan, pattern: :months(1, :nth(5, :friday)) })
+    == "the pattern can't be used: the week 5 isn't from 1 to 4"
+  expect refusal(Plan { ..plan, pattern: :weeks(1, []) })
+    == "the pattern can't be used: it has no weekdays"
+  expect refusal(Plan { ..plan, times: [] }) == "there are no times of day"
+  expect refusal(Plan { ..plan, end: :count(0) }) == "the count 0 is less than 1"
+  expect refusal(Plan { ..plan, end: :last_date(date("2027-03-02")) })
+    == "the last date, 2027-03-02, is before the first"
 }
 
 test "a refused time is explained" {

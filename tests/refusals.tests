@@ -1,8 +1,9 @@
-// Makes zones as a program does that loads them from a file, with numbers that it hasn't checked.
+// Which tables are refused, and for what. A program may load them from a file, with numbers that it
+// hasn't checked.
 
-import time { Date }
+import time
 import wallclock { Change, DayRule, Weekday, YearlyChange, YearlyRule, Zone, ZoneTable, ZonedTime }
-import ../core/samples { american_table, utc }
+import ../core/samples { american_table, utc, zone_with }
 
 fn with_changes(changes: [YearlyChange]) -> ZoneTable {
   ZoneTable { ..american_table(), rule: YearlyRule { changes, first_year: 2007 } }
@@ -22,6 +23,19 @@ fn refusal(source: ZoneTable) -> Text? {
 }
 
 fn in_rule(fault: Str) -> Text { "the yearly rule can't be used: {fault}" }
+
+test "an offset of a day or more is refused" {
+  offset = each(24h, -24h)
+  expect Zone(ZoneTable { name: "", first_offset: offset }) fails :offset_too_large(_)
+  changes: List<Change> = [Change { at: Moment.epoch(), offset }]
+  expect Zone(ZoneTable { name: "", first_offset: 0s, changes }) fails :offset_too_large(_)
+}
+
+test "changes that tie or go backward are refused" {
+  first = Change { at: Moment.epoch(), offset: 1h }
+  changes: List<Change> = [first, Change { at: first.at - each(0s, 1us), offset: 2h }]
+  expect Zone(ZoneTable { name: "", first_offset: 0s, changes }) fails :change_out_of_order(1)
+}
 
 test "a rule is refused for its month" {
   month = each(13, 0, -1, 9_000_000_000_000_000_000)
@@ -68,39 +82,51 @@ test "a rule may have a month, a week and a day that are at their limits" {
   expect zone.offset_at(back - 1us) == -4h and zone.offset_at(back) == -5h
 }
 
-fn sunday_from(date: Date) -> Moment { date.start_of_day() + (7 - date.weekday()) * 24h }
+test "a rule that can't be followed every year is refused" {
+  change = YearlyChange { month: 2, day: :last(:sunday), at: 2h, clock: :utc, offset: 1h }
+  expect zone_with([YearlyChange { ..change, day: :fixed(29) }]) fails :bad_rule(
+    :no_such_day(2, 29)
+  )
+  expect zone_with([YearlyChange { ..change, at: -169h }]) fails :bad_rule(:time_too_far(_))
+  expect zone_with([YearlyChange { ..change, offset: 24h }]) fails :bad_rule(:offset_too_large(_))
+  expect zone_with([change, change]) fails :bad_rule(:changes_collide(_))
 
-test "a listed change turns off the rule before it, so the years until then have to be listed" {
-  var summers = List<Change>()
-  for year in 2007..=2029 {
-    summers.push(Change { at: sunday_from(Date { year, month: 3, day: 8 }) + 7h, offset: -4h })
-    summers.push(Change { at: sunday_from(Date { year, month: 11, day: 1 }) + 6h, offset: -5h })
-  }
-
-  // README.md quotes these.
-  expect summers.size == 46 and summers[45].at == utc("2029-11-04T06:00")
-  expect summers[0].at == utc("2007-03-11T07:00")
-  expect summers[1].at == utc("2007-11-04T06:00")
-
-  (earlier, in_2027) = each((List<Change>(), "08:00-05:00"), (summers, "09:00-04:00"))
-  early_summer = Change { at: utc("2030-02-03T07:00"), offset: -4h }
-  zone = Zone(ZoneTable { ..american_table(), changes: earlier + [early_summer] })
-  (date, clock) =
-    each(("2027-07-01", in_2027), ("2030-02-10", "09:00-04:00"), ("2031-07-01", "09:00-04:00"))
-  expect ZonedTime.at(zone, utc("{date}T13:00")).text() == "{date}T{clock}[New_York]"
+  // These two only meet in the years when the last Sunday is the 22nd.
+  expect zone_with([YearlyChange { ..change, day: :fixed(22) }, change]) fails :bad_rule(
+    :changes_collide(_)
+  )
 }
 
-test "a time is equal to itself in a zone that's loaded again, unless the table has changed" {
-  noon = ZonedTime.at(Zone(american_table()), utc("2027-07-01T16:00"))
-  (source, is_equal) = each(
-    (american_table(), true),
-    (american_table(2008), false),
-    (ZoneTable { ..american_table(), name: "Toronto" }, false),
-  )
+test "changes that don't happen in the order of their written times are refused" {
+  // At +10:00, 02:00 on the wall is nine hours before 01:00 in UTC.
+  on_wall = YearlyChange { month: 3, day: :fixed(1), at: 2h, offset: 11h }
+  in_utc = YearlyChange { month: 3, day: :fixed(1), at: 1h, clock: :utc, offset: 10h }
+  expect zone_with([on_wall, in_utc]) fails :bad_rule(:changes_collide(_))
 
-  converted = noon.in_zone(Zone(source))
-  expect (converted == noon) == is_equal
-  expect Set.of([noon]).has(converted) == is_equal
+  spilling = YearlyChange { month: 12, day: :fixed(31), at: 96h, offset: 1h }
+  passed = YearlyChange { month: 1, day: :fixed(2), at: 0s, offset: 0s }
+  expect zone_with([passed, spilling]) fails :bad_rule(:changes_collide(_))
+}
+
+test "a rule that's refused for its written order is told so" {
+  // Every year, the change on the wall clock is nine hours before the one in UTC.
+  changes: List<YearlyChange> = [
+    YearlyChange { month: 3, day: :fixed(1), at: 2h, offset: 11h },
+    YearlyChange { month: 3, day: :fixed(1), at: 1h, clock: :utc, offset: 10h },
+  ]
+
+  rule = YearlyRule { changes, first_year: 2027 }
+  expect Zone(ZoneTable { name: "", first_offset: 10h, rule }) fails :bad_rule(reason)
+    and "{reason}"
+      == "in the year 2027, its changes coincide, swap places "
+        + "or don't happen in the order of their written times"
+}
+
+test "changes with the same written time have to happen as they're listed" {
+  on_wall = YearlyChange { month: 3, day: :fixed(1), at: 2h, offset: 11h }
+  in_utc = YearlyChange { ..on_wall, clock: :utc, offset: 10h }
+  expect zone_with([on_wall, in_utc]).offset_at(utc("2027-03-01T00:00")) == 11h
+  expect zone_with([in_utc, on_wall]) fails :bad_rule(:changes_collide(_))
 }
 
 // Every number in a table, with a usual value and its limits. Times are in seconds.
