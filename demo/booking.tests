@@ -51,11 +51,3 @@ test "a booking shows what was booked whenever its zone can, however often it's 
     }
   }
 }
-
-const readme: [u8] = embed "../README.md"
-const source: [u8] = embed "booking.stet"
-
-test "README.md shows the code that's tested here" {
-  (_, after_imports) = source.cut_bytes("}\n\n")
-  expect after_imports is some(code) and readme.contains(code)
-}

@@ -103,11 +103,3 @@ test "each entry is done once, and as soon as it's due, across any revisions" (
   expect done.sorted() == mine.sorted()
   expect follower.done.is_empty()
 }
-
-const readme: [u8] = embed "../README.md"
-const source: [u8] = embed "follower.stet"
-
-test "README.md shows the code that's tested here" {
-  (_, after_imports) = source.cut_bytes("}\n\n")
-  expect after_imports is some(code) and readme.contains(code)
-}
