@@ -26,29 +26,42 @@ pub spec fn is_ascending(changes: [Change]) -> Bool {
   every i in 1..changes.size { changes[i - 1].at < changes[i].at }
 }
 
-// `future` has a rule's first change, which is made once, and then the changes of one cycle. It's
-// empty if nothing repeats.
-pub fn Timeline.new(first_offset: Offset, past: [Change], future: [Change] = []) -> Timeline {
-  proved require is_ascending(past + future)
+// What a yearly rule adds to a table. `first` is made once, and then `cycle` is repeated forever.
+pub data Future { first: Change, cycle: List<Change> }
+
+pub fn Timeline.new(first_offset: Offset, past: [Change], future: Future? = none) -> Timeline {
+  proved require is_ascending(past)
+  proved require if future is some(rest) {
+    rest.is_in_order() and every change in past { change.at < rest.first.at }
+  }
+
   claim every instant: Int {
-    if future.is_empty() or instant < future[0].at {
+    if future is some(rest) and instant >= rest.first.at {
+      result.offset_of(instant) == rest.offset_of(instant)
+    } else {
       result.offset_of(instant)
         == (past.last_where(change => change.at <= instant)?.offset else first_offset)
-    } else {
-      result.offset_of(instant) == future_offset(future, instant)
     }
   }
 
-  Timeline { first_offset, changes: past + future, repeats_from: future.get(1)?.at }
+  rest = future else return Timeline { first_offset, changes: past, repeats_from: none }
+  Timeline {
+    first_offset,
+    changes: past + [rest.first] + rest.cycle,
+    repeats_from: rest.cycle[0].at,
+  }
 }
 
-// The offset at an instant, if the first of these changes is made once and the others repeat.
-pub spec fn future_offset(future: [Change], instant: Int) -> Int {
-  first = future.first() else return 0
-  if future.size > 1 and instant >= future[1].at {
-    repeating_offset(future[1..], instant)
+pub spec fn Future.is_in_order(self) -> Bool {
+  @cycle.size > 0 and @first.at < @cycle[0].at and is_ascending(@cycle)
+}
+
+// The offset at an instant that isn't before the first change.
+pub spec fn Future.offset_of(self, instant: Int) -> Int {
+  if @cycle.first() is some(next) and instant >= next.at {
+    repeating_offset(@cycle, instant)
   } else {
-    first.offset
+    @first.offset
   }
 }
 

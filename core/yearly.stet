@@ -2,7 +2,7 @@
 
 import time { Date }
 import ./reading { micros_per_day }
-import ./timeline { Instant, cycle_micros, cycle_years }
+import ./timeline { Future, Instant, cycle_micros, cycle_years }
 
 part yearly_meaning, yearly_lemmas
 
@@ -69,8 +69,11 @@ pub RuleError is Shown {
   }
 }
 
-// A table can end anywhere in a Moment's range, and a cycle of the rule is listed after that.
-type RuleYear = Int where -20_000 <= it <= 25_000
+// A table can end anywhere in a Moment's range, which is over by this year.
+const year_after_any_table = 21_000
+
+// A cycle of the rule is listed after the table.
+type RuleYear = Int where 0 <= it <= year_after_any_table + cycle_years
 
 const common_year = 2001
 const week = 168h
@@ -98,6 +101,7 @@ fn YearlyChange.face_in(self, year: RuleYear) -> Int {
   claim result == @face_of(year)
 
   first = Date { year: year.floor_mod(cycle_years), month: @month, day: 1 }
+  first_day = first.day_number()  // Finding a weekday needs this too, so it's quicker up here.
   day = match @day {
     :fixed(number) => number
     :nth(n, weekday) => weekday.on_or_after(7 * n - 6, first)
@@ -106,7 +110,7 @@ fn YearlyChange.face_in(self, year: RuleYear) -> Int {
   }
 
   proof day_repeats(self, first.year, year.floor_div(cycle_years))
-  midnight = (first.day_number() + day - 1) * micros_per_day
+  midnight = (first_day + day - 1) * micros_per_day
   year.floor_div(cycle_years) * cycle_micros + midnight + @at.micros()
 }
 
@@ -143,17 +147,13 @@ internal fn YearlyRule.in_order(self) -> List<YearlyChange> {
   sorted
 }
 
-// Lists the rule's first change after a table that ends with `last_offset`, and then one whole
-// cycle. Since every later cycle is the same, this checks the rule for all the years to come.
-internal fn YearlyRule.changes_after(
-  self,
-  after: Moment?,
-  last_offset: Duration,
-) -> List<timeline.Change> fails RuleError {
+// Returns the changes that the rule makes after a table that ends with `last_offset`, or none if
+// the rule has no changes.
+internal fn YearlyRule.changes_after(self, after: Moment?, last_offset: Duration) -> Future?
+    fails RuleError {
   proved require last_offset.abs() < 24h
-  claim if succeeds { timeline.is_ascending(result) }
-  claim if succeeds and after is some(instant) {
-    every change in result { change.at > instant.micros() }
+  claim if succeeds and result is some(future) {
+    future.is_in_order() and if after is some(end) { future.first.at > end.micros() }
   }
 
   claim succeeds == @is_valid()
@@ -161,81 +161,134 @@ internal fn YearlyRule.changes_after(
   claim never panics
   claim if succeeds {
     every instant: Int {
-      if result.is_empty() or instant < result[0].at {
-        not @has_begun(after, last_offset, instant)
-      } else {
+      if result is some(future) and instant >= future.first.at {
         @has_begun(after, last_offset, instant)
-          and @gives(after, last_offset, instant, timeline.future_offset(result, instant))
+          and @gives(after, last_offset, instant, future.offset_of(instant))
+      } else {
+        not @has_begun(after, last_offset, instant)
       }
     }
   }
 
   if time.Year.of(@first_year) is none { fail :no_such_first_year(@first_year) }
   for change in @changes { change.validate() }
-  if @changes.is_empty() { return [] }
+  if @changes.is_empty() { return none }
 
-  in_order = @in_order()
-  var listed = List<timeline.Change>(), offset = in_order[in_order.size - 1].offset
-  var start: Instant = 0  // When the first listed change happens, by the table's clock.
-  first_year = if after is some(instant) {
-    max(@first_year, year_before(instant))
-  } else {
-    @first_year
-  }
+  sequence = Sequence { in_order: @in_order() }
+  first = sequence.first_made(@first_year, after)
+  cycle = sequence.cycle_after(first)
+  future = Future { first: sequence.change_from_table(first, after, last_offset), cycle }
+  proof cycle_is_enough(self, after, last_offset, first, future)
+  future
+}
 
-  // The table ends within three years of the first that's tried.
-  prove if after is some(end) { end.micros() < (first_year + 3 - 1970) * mean_year }
+// A rule's changes through all the years, numbered from 0 for the first in the year 0.
+type Sequence { in_order: List<YearlyChange> }
+  claim @in_order.size > 0 and @in_order.all(change => change.is_valid())
 
-  spec var first = first_year * in_order.size
-  proof numbering(in_order, first_year - 1, in_order.size - 1)
-  prove every number: Int {
-    if number < first { not @makes(number, after) }
-  } by {
-    earlier_years_are_past(in_order, number, first_year)
-  }
+// Returns a change at its usual time, which goes by the offset of the rule's previous change.
+fn Sequence.change(self, number: Int) -> timeline.Change {
+  proved require 0 <= number <= (year_after_any_table + cycle_years) * @in_order.size
+  claim result.at == numbered_instant(@in_order, number)
+  claim result.offset == numbered_offset(@in_order, number)
 
-  // A few more years than a cycle are needed, since the first changes may not be after the table.
-  for year in first_year..first_year + cycle_years + 10 {
-    invariant @is_listing(after, first, listed, year * in_order.size, offset)
-    invariant first <= (first_year + 4) * in_order.size
-      and listed.size <= 1 + cycle_years * in_order.size
-    invariant listed.is_empty() or start == instant_from(in_order, first, last_offset)
+  (year, index) = (number / @in_order.size, number % @in_order.size)
+  previous = @in_order[if index == 0 { @in_order.size - 1 } else { index - 1 }]
+  change = @in_order[index]
+  proof numbering(@in_order, year, index)
+  timeline.Change { at: change.instant_in(year, previous.offset), offset: change.offset.micros() }
+}
 
-    for index, change in in_order {
-      invariant @is_listing(after, first, listed, year * in_order.size + index, offset)
-      invariant first <= (first_year + 4) * in_order.size
-        and listed.size <= 1 + cycle_years * in_order.size
-      invariant listed.is_empty() or start == instant_from(in_order, first, last_offset)
-
-      proof stays_near_year(change, year)
-      proof numbering(in_order, year, index)
-      at = change.instant_in(year, offset)
-      offset = change.offset
-      if listed.last() is some(previous) {
-        if at <= previous.at { fail :changes_collide(year) }
-      } else if after is some(instant) and at <= instant.micros() {
-        prove year < first_year + 4
-        spec first += 1
-        continue
-      }
-
-      if listed.is_empty() { start = change.instant_in(year, last_offset) }
-      if listed.size == 1 + cycle_years * in_order.size {
-        // If the table's clock would put the first change out of order, it keeps its usual time.
-        is_after_table = if after is some(end) { end.micros() < start } else { true }
-        if is_after_table and start < listed[1].at { listed[0].at = start }
-        proof cycle_is_enough(self, after, last_offset, first, listed)
-        return listed
-      }
-
-      listed.push(timeline.Change { at, offset: offset.micros() })
+// Returns the number of the first change, from `first_year` on, whose usual time is after the
+// table.
+fn Sequence.first_made(self, first_year: time.Year, after: Moment?) -> Int {
+  claim first_year * @in_order.size <= result < year_after_any_table * @in_order.size
+  claim if after is some(end) { numbered_instant(@in_order, result) > end.micros() }
+  claim every number: Int {
+    if first_year * @in_order.size <= number < result {
+      after is some(end) and numbered_instant(@in_order, number) <= end.micros()
     }
   }
 
-  // At least 406 years' changes would have been listed by now, which is more than the loop allows.
-  prove first + listed.size == (first_year + cycle_years + 10) * in_order.size
-  prove listed.size >= (cycle_years + 6) * in_order.size
-  panic("a whole cycle has been listed")
+  end = after else return first_year * @in_order.size
+  year = max(first_year, year_before(end))
+  prove every earlier: Int {
+    if first_year * @in_order.size <= earlier < year * @in_order.size {
+      numbered_instant(@in_order, earlier) <= end.micros()
+    }
+  } by {
+    earlier_years_are_past(@in_order, earlier, year)
+  }
+
+  var number = year * @in_order.size
+  while @change(number).at <= end.micros() {
+    invariant year * @in_order.size <= number < year_after_any_table * @in_order.size
+    invariant every earlier: Int {
+      if first_year * @in_order.size <= earlier < number {
+        numbered_instant(@in_order, earlier) <= end.micros()
+      }
+    }
+
+    decreases year_after_any_table * @in_order.size - number
+
+    proof tables_end(@in_order, number, end)
+    number += 1
+  }
+
+  number
+}
+
+// Returns the first change that's made. It goes by the wall clock as the table left it, but keeps
+// its usual time if it then wouldn't be between the table's end and the rule's next change.
+fn Sequence.change_from_table(
+  self,
+  number: Int,
+  after: Moment?,
+  last_offset: Duration,
+) -> timeline.Change {
+  proved require 0 <= number < year_after_any_table * @in_order.size, last_offset.abs() < 24h
+  claim result.at == first_instant(@in_order, number, after, last_offset)
+  claim result.offset == numbered_offset(@in_order, number)
+
+  usual = @change(number)
+  at = @in_order[number % @in_order.size].instant_in(number / @in_order.size, last_offset)
+  is_after_table = if after is some(end) { end.micros() < at } else { true }
+  if is_after_table and at < @change(number + 1).at {
+    timeline.Change { ..usual, at }
+  } else {
+    usual
+  }
+}
+
+// Lists the 400 years of changes that follow the one with this number. Every other cycle is the
+// same, so if no two of these collide, none ever do.
+fn Sequence.cycle_after(self, first: Int) -> List<timeline.Change> fails RuleError {
+  proved require 0 <= first < year_after_any_table * @in_order.size
+  claim if succeeds { lists_cycle(@in_order, first + 1, result) }
+  claim if fails reason {
+    reason is :changes_collide(year) and collide_in(@in_order, year)
+  }
+
+  claim if fails {
+    not every number: Int { precedes_next(@in_order, number) }
+  }
+
+  var cycle = List<timeline.Change>(), previous = @change(first).at
+  for number in first + 1..first + 1 + cycle_years * @in_order.size {
+    invariant cycle.size == number - (first + 1) and lists(@in_order, first + 1, cycle)
+    invariant previous == numbered_instant(@in_order, number - 1)
+    invariant timeline.is_ascending(cycle) and (cycle.is_empty() or precedes_next(@in_order, first))
+
+    change = @change(number)
+    if change.at <= previous { fail :changes_collide(number / @in_order.size) }
+    cycle.push(change)
+    previous = change.at
+  }
+
+  // The next cycle follows this one as this one follows `first`.
+  proof instant_repeats(@in_order, first, 1)
+  proof instant_repeats(@in_order, first + 1, 1)
+  cycle
 }
 
 // Returns a year whose changes all come before this instant, and which is at most a few years

@@ -68,6 +68,16 @@ proof fn earlier_years_are_past(in_order: [YearlyChange], number: Int, year: Int
   stays_near_year(in_order[number.floor_mod(in_order.size)], number.floor_div(in_order.size))
 }
 
+// If a change isn't after a table's end, then the next is still before `year_after_any_table`.
+proof fn tables_end(in_order: [YearlyChange], number: Int, end: Moment) {
+  require in_order.size > 0, in_order.all(change => change.is_valid())
+  require numbered_instant(in_order, number) <= end.micros()
+
+  claim number + 1 < year_after_any_table * in_order.size
+
+  stays_near_year(in_order[number.floor_mod(in_order.size)], number.floor_div(in_order.size))
+}
+
 // Whether these are the rule's changes, starting with the one that's numbered `first`.
 spec fn lists(in_order: [YearlyChange], first: Int, listed: [timeline.Change]) -> Bool {
   every i in 0..listed.size {
@@ -169,25 +179,25 @@ proof fn cycle_is_enough(
   after: Moment?,
   last_offset: Duration,
   first: Int,
-  listed: [timeline.Change],
+  future: Future,
 ) {
-  require listed.size > 1, lists_cycle(rule.in_order(), first + 1, listed[1..])
+  require lists_cycle(rule.in_order(), first + 1, future.cycle)
   require 0 <= first <= Int.max_value(),
     rule.makes(first, after),
     rule.makes_none_before(first, after)
-  require listed[0].at == rule.made_at(first, after, last_offset),
-    listed[0].offset == numbered_offset(rule.in_order(), first)
+  require future.first.at == rule.made_at(first, after, last_offset),
+    future.first.offset == numbered_offset(rule.in_order(), first)
 
   claim every number: Int { precedes_next(rule.in_order(), number) }
   claim every instant: Int {
-    rule.has_begun(after, last_offset, instant) == (instant >= listed[0].at)
+    rule.has_begun(after, last_offset, instant) == (instant >= future.first.at)
   }
 
   claim every instant: Int {
-    rule.gives(after, last_offset, instant, timeline.future_offset(listed, instant))
+    rule.gives(after, last_offset, instant, future.offset_of(instant))
   }
 
-  cycle_repeats(rule.in_order(), first + 1, listed[1..])
+  cycle_repeats(rule.in_order(), first + 1, future.cycle)
 
   // The table only moves the first change, so the cycle has the others' real times.
   prove every number: Int {
@@ -195,23 +205,4 @@ proof fn cycle_is_enough(
       rule.made_at(number, after, last_offset) == numbered_instant(rule.in_order(), number)
     }
   }
-}
-
-// Whether `listed` has all the changes that are made before number `next`, and `offset` is the one
-// before that.
-spec fn YearlyRule.is_listing(
-  self,
-  after: Moment?,
-  first: Int,
-  listed: [timeline.Change],
-  next: Int,
-  offset: Duration,
-) -> Bool {
-  first >= @first_year * @changes.size
-    and first + listed.size == next
-    and @makes_none_before(first, after)
-    and (listed.is_empty() or @makes(first, after))
-    and lists(@in_order(), first, listed)
-    and timeline.is_ascending(listed)
-    and offset.micros() == numbered_offset(@in_order(), next - 1)
 }

@@ -132,6 +132,13 @@ pub spec fn precedes_next(in_order: [YearlyChange], number: Int) -> Bool {
   numbered_instant(in_order, number) < numbered_instant(in_order, number + 1)
 }
 
+// Whether one of this year's changes isn't later than the change before it.
+pub spec fn collide_in(in_order: [YearlyChange], year: Int) -> Bool {
+  any index in 0..in_order.size {
+    not precedes_next(in_order, year * in_order.size + index - 1)
+  }
+}
+
 // Whether this change is made, in a zone whose table ends at `after`.
 pub spec fn YearlyRule.makes(self, number: Int, after: Moment?) -> Bool {
   not @changes.is_empty()
@@ -152,14 +159,27 @@ pub spec fn instant_from(in_order: [YearlyChange], number: Int, offset: Duration
   }
 }
 
-// When this change is made, after a table that ends at `after` with `last_offset`. The first goes
-// by the clock as the table left it, unless that would put it out of order.
-pub spec fn YearlyRule.made_at(self, number: Int, after: Moment?, last_offset: Duration) -> Int {
-  by_table = instant_from(@in_order(), number, last_offset)
-  is_first = not @makes(number - 1, after)
-  is_in_order = by_table < numbered_instant(@in_order(), number + 1)
+// When this change happens, if it's the first after a table that ends at `after` with
+// `last_offset`. It goes by the clock as the table left it, unless that would put it out of order.
+pub spec fn first_instant(
+  in_order: [YearlyChange],
+  number: Int,
+  after: Moment?,
+  last_offset: Duration,
+) -> Int {
+  by_table = instant_from(in_order, number, last_offset)
+  is_in_order = by_table < numbered_instant(in_order, number + 1)
     and if after is some(end) { end.micros() < by_table }
-  if is_first and is_in_order { by_table } else { numbered_instant(@in_order(), number) }
+  if is_in_order { by_table } else { numbered_instant(in_order, number) }
+}
+
+// When this change is made, after a table that ends at `after` with `last_offset`.
+pub spec fn YearlyRule.made_at(self, number: Int, after: Moment?, last_offset: Duration) -> Int {
+  if @makes(number - 1, after) {
+    numbered_instant(@in_order(), number)
+  } else {
+    first_instant(@in_order(), number, after, last_offset)
+  }
 }
 
 // Whether the rule has made a change by this instant.
@@ -201,10 +221,8 @@ pub spec fn YearlyRule.is_valid(self) -> Bool {
 pub spec fn YearlyRule.has_fault(self, reason: RuleError) -> Bool {
   match reason {
     :no_such_first_year(year) => year == @first_year and (year < 0 or year > 9999)
-    :changes_collide(year) => @changes.all(change => change.is_valid())
-      and any index in 0..@changes.size {
-        not precedes_next(@in_order(), year * @changes.size + index - 1)
-      }
+    :changes_collide(year) =>
+      @changes.all(change => change.is_valid()) and collide_in(@in_order(), year)
     else => @changes.any(change => change.has_fault(reason))
   }
 }

@@ -80,7 +80,7 @@ pub fn Zone.new(source: ZoneTable) -> Zone fails ZoneError {
       fail :bad_rule(reason)
     }
   } else {
-    []
+    none
   }
 
   Zone {

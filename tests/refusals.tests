@@ -97,6 +97,18 @@ test "a rule that can't be followed every year is refused" {
   )
 }
 
+test "a collision is reported in its first year after the table" {
+  // February's last Sunday is the 22nd in 2009, 2015, 2026 and 2037.
+  last = YearlyChange { month: 2, day: :last(:sunday), at: 2h, clock: :utc, offset: 1h }
+  source = with_changes([YearlyChange { ..last, day: :fixed(22) }, last])
+  (end, year) =
+    each(("1990-01-01T00:00", 2009), ("2026-02-22T01:59", 2026), ("2026-02-22T02:00", 2037))
+
+  changes: List<Change> = [Change { at: utc(end), offset: 0s }]
+  expect Zone(ZoneTable { ..source, changes }) fails :bad_rule(:changes_collide(told))
+    and told == year
+}
+
 test "changes that don't happen in the order of their written times are refused" {
   // At +10:00, 02:00 on the wall is nine hours before 01:00 in UTC.
   on_wall = YearlyChange { month: 3, day: :fixed(1), at: 2h, offset: 11h }
