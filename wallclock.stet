@@ -5,6 +5,7 @@ pub module
 
 must only panic explicitly
 
+import ./core/calendar
 import ./core/days
 import ./core/patterns
 import ./core/plans
@@ -20,6 +21,9 @@ pub type Reading = reading.Reading
 pub type OutOfRange = reading.OutOfRange
 pub type Span = reading.Span
 
+pub type Weekday = calendar.Weekday
+pub type Week = calendar.Week  // No call takes one, since a bad week is refused.
+
 pub type Zone = zones.Zone
 pub type ZoneTable = zones.ZoneTable
 pub type Change = zones.Change
@@ -30,8 +34,6 @@ pub type Gap = zones.Gap
 pub type YearlyRule = yearly.YearlyRule
 pub type YearlyChange = yearly.YearlyChange
 pub type DayRule = yearly.DayRule
-pub type Week = yearly.Week
-pub type Weekday = yearly.Weekday
 pub type RuleClock = yearly.RuleClock
 pub type RuleError = yearly.RuleError
 

@@ -1,7 +1,7 @@
 // Patterns, such as "every two weeks on Monday and Friday", and the dates that they stand for.
 
 import time { Date }
-import ./yearly { Weekday, length_of }
+import ./calendar { Week, Weekday, length_of }
 
 part patterns_meaning, patterns_lemmas
 
@@ -24,7 +24,7 @@ pub PatternError is Shown {
       :interval_too_small(interval) => "the interval {interval} is less than 1"
       :no_weekdays => "it has no weekdays"
       :no_such_day(day) => "the day {day} isn't from 1 to 31"
-      :no_such_week(week) => "the week {week} isn't from 1 to 4"
+      :no_such_week(week) => calendar.no_such_week_message(week)
     }
   }
 }
@@ -40,7 +40,7 @@ fn Pattern.fault(self) -> PatternError? {
   match self {
     :weeks(_, weekdays) if weekdays.is_empty() => :no_weekdays
     :months(_, :fixed(day)) if not (1 <= day <= 31) => :no_such_day(day)
-    :months(_, :nth(week, _)) if not (1 <= week <= 4) => :no_such_week(week)
+    :months(_, :nth(week, _)) if Week.of(week) is none => :no_such_week(week)
     else => none
   }
 }
@@ -117,11 +117,10 @@ fn MonthDay.in_month_of(self, date: Date) -> Date {
   claim month_of(result) == month_of(date) and result.day == @day_in(date)
 
   first = date.with_day(1)
-  length = time.days_in_month(date.year, date.month)
   day = match self {
-    :fixed(number) => min(number, length)
-    :nth(week, weekday) => weekday.on_or_after(7 * week - 6, first)
-    :last(weekday) => weekday.on_or_after(length - 6, first)
+    :fixed(number) => min(number, time.days_in_month(date.year, date.month))
+    :nth(week, weekday) => weekday.nth_in_month(week, first)
+    :last(weekday) => weekday.last_in_month(first)
   }
 
   Date { ..date, day }

@@ -6,6 +6,10 @@ import ./reading { micros_per_day }
 // Since an offset is less than a day, a search only has to look a day to either side.
 pub type Offset = Int where -micros_per_day < it < micros_per_day
 
+pub fn offset_too_large_message(offset: Duration) -> Text {
+  "the offset {offset} is 24 hours or more from UTC"
+}
+
 // These are wider than a Moment and a Reading, so that a search can run past either's ends.
 pub type Instant = Int where -(1 << 60) <= it <= 1 << 60
 pub type Face = Int where -(1 << 58) <= it <= 1 << 58

@@ -1,15 +1,11 @@
 // Yearly rules, such as "the second Sunday in March at 02:00", and the changes that they stand for.
 
 import time { Date }
+import ./calendar { Week, Weekday, first_day_of, is_leap, length_of }
 import ./reading { micros_per_day }
 import ./timeline { Future, Instant, cycle_micros, cycle_years }
 
 part yearly_meaning, yearly_lemmas
-
-pub type Weekday = monday | tuesday | wednesday | thursday | friday | saturday | sunday
-
-// Every month has four of each weekday. For a fifth, use `last`.
-pub type Week = Int where 1 <= it <= 4
 
 pub type DayRule =
   // A day that the month has every year.
@@ -59,11 +55,11 @@ pub RuleError is Shown {
       :no_such_day(month, day) =>
         "{time.month_names[month - 1]} doesn't have a day {day} every year"
       :time_too_far(at) => "the time {at} is more than a week from its day's midnight"
-      :offset_too_large(offset) => "the offset {offset} is 24 hours or more from UTC"
+      :offset_too_large(offset) => timeline.offset_too_large_message(offset)
       :changes_collide(year) => "in the year {year}, its changes coincide, swap places "
         + "or don't happen in the order of their written times"
       :no_such_month(month) => "the month {month} isn't from 1 to 12"
-      :no_such_week(n) => "the week {n} isn't from 1 to 4"
+      :no_such_week(n) => calendar.no_such_week_message(n)
       :no_such_first_year(year) => "the first year {year} isn't from 0 to 9999"
     }
   }
@@ -104,8 +100,8 @@ fn YearlyChange.face_in(self, year: RuleYear) -> Int {
   first_day = first.day_number()  // Finding a weekday needs this too, so it's quicker up here.
   day = match @day {
     :fixed(number) => number
-    :nth(n, weekday) => weekday.on_or_after(7 * n - 6, first)
-    :last(weekday) => weekday.on_or_after(time.days_in_month(first.year, @month) - 6, first)
+    :nth(n, weekday) => weekday.nth_in_month(n, first)
+    :last(weekday) => weekday.last_in_month(first)
     :on_or_after(number, weekday) => weekday.on_or_after(number, first)
   }
 
@@ -120,14 +116,6 @@ fn YearlyChange.instant_in(self, year: RuleYear, offset: Duration) -> Instant {
 
   at = @face_in(year) - if @clock is :wall { offset.micros() } else { 0 }
   Instant.of(at) else panic("the change is near its year")
-}
-
-// Returns a day of the month that begins on `first`, which may be past that month's end.
-internal fn Weekday.on_or_after(self, day: time.Day, first: Date) -> Int {
-  claim day <= result < day + 7
-  claim @is_on(first.day_number() + result - 1)
-
-  day + (Int(self) + 1 - (first.weekday() + day - 1)).floor_mod(7)
 }
 
 // The changes go by their dates and times as they're written, whichever clock those are on.

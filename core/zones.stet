@@ -27,7 +27,7 @@ pub type ZoneError =
 pub ZoneError is Shown {
   fn text(self) -> Text {
     match self {
-      :offset_too_large(offset) => "the offset {offset} is 24 hours or more from UTC"
+      :offset_too_large(offset) => timeline.offset_too_large_message(offset)
       :change_out_of_order(index) =>
         "the change at index {index} isn't later than the one before it"
       :bad_rule(reason) => "the yearly rule can't be used: {reason}"
