@@ -11,9 +11,7 @@ pub fn ZonedTime.plus_clock(self, span: Span, policy: Policy) -> Resolved
   }
 
   claim if @reading.plus(span) returns wanted {
-    (fails Rejected) == @is_move_rejected(@zone, wanted, policy)
-      and (fails OutOfRange) == policy.leaves_calendar(@zone, wanted)
-      and if fails Rejected(rejected) { rejected.describes(@zone, wanted) }
+    if @check_move(@zone, wanted, policy) fails failure { fails failure } else { succeeds }
   } else {
     fails OutOfRange
   }
@@ -30,9 +28,7 @@ pub fn ZonedTime.minus_clock(self, span: Span, policy: Policy) -> Resolved
   }
 
   claim if @reading.minus(span) returns wanted {
-    (fails Rejected) == @is_move_rejected(@zone, wanted, policy)
-      and (fails OutOfRange) == policy.leaves_calendar(@zone, wanted)
-      and if fails Rejected(rejected) { rejected.describes(@zone, wanted) }
+    if @check_move(@zone, wanted, policy) fails failure { fails failure } else { succeeds }
   } else {
     fails OutOfRange
   }
@@ -73,12 +69,11 @@ pub fn ZonedTime.revise(self, revised: Zone, keep: Keep) -> Resolved fails Rejec
   }
 
   claim if keep is :reading(policy) {
-    (fails Rejected) == @is_move_rejected(revised, @reading, policy)
-      and (fails OutOfRange) == policy.leaves_calendar(revised, @reading)
-      and (if fails Rejected(rejected) { rejected.describes(revised, @reading) })
-      and if succeeds {
-        result.wanted == @reading and result.is_move_of(self, revised, policy)
-      }
+    if @check_move(revised, @reading, policy) fails failure {
+      fails failure
+    } else {
+      succeeds and result.wanted == @reading and result.is_move_of(self, revised, policy)
+    }
   }
 
   // An appointment is never lost to a revision, unless the caller asked for that.
@@ -109,9 +104,7 @@ fn ZonedTime.move_to(self, zone: Zone, reading: Reading, policy: Policy) -> Reso
     result.wanted == reading and result.is_move_of(self, zone, policy)
   }
 
-  claim (fails Rejected) == @is_move_rejected(zone, reading, policy)
-  claim if fails Rejected(rejected) { rejected.describes(zone, reading) }
-  claim (fails OutOfRange) == policy.leaves_calendar(zone, reading)
+  claim if @check_move(zone, reading, policy) fails failure { fails failure } else { succeeds }
 
   if reading == @reading and zone.locate(reading) == @zone.locate(reading) { return @kept_in(zone) }
   ZonedTime.resolve(zone, reading, policy)
@@ -130,6 +123,23 @@ pub spec fn ZonedTime.stays(self, zone: Zone, reading: Reading) -> Bool {
 // Whether the reading has to be resolved, and the policy rejects it.
 pub spec fn ZonedTime.is_move_rejected(self, zone: Zone, reading: Reading, policy: Policy) -> Bool {
   not @stays(zone, reading) and policy.rejects(zone, reading)
+}
+
+// The one rule for when a move fails, and with what. Each call that moves a time claims to fail
+// just as this does.
+pub spec fn ZonedTime.check_move(self, zone: Zone, reading: Reading, policy: Policy) -> ()
+    fails Rejected | OutOfRange {
+  claim (fails Rejected) == @is_move_rejected(zone, reading, policy)
+  claim if fails Rejected(rejected) { rejected.describes(zone, reading) }
+  claim (fails OutOfRange) == policy.leaves_calendar(zone, reading)
+
+  if policy.leaves_calendar(zone, reading) { fail OutOfRange {} }
+  if not @is_move_rejected(zone, reading, policy) { return }
+  match zone.locate(reading) {
+    :once(_) => {}
+    :skipped(gap) => fail Rejected.skipped(reading, gap)
+    :repeated(instants) => fail Rejected.repeated(reading, instants)
+  }
 }
 
 // Whether the start was kept because there was nothing to change, or else the policy was obeyed.

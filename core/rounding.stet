@@ -30,9 +30,7 @@ pub fn ZonedTime.round_clock(self, step: Step, direction: Direction, policy: Pol
   }
 
   claim if Reading.from_micros(target) returns wanted {
-    (fails Rejected) == @is_move_rejected(@zone, wanted, policy)
-      and (fails OutOfRange) == policy.leaves_calendar(@zone, wanted)
-      and if fails Rejected(rejected) { rejected.describes(@zone, wanted) }
+    if @check_move(@zone, wanted, policy) fails failure { fails failure } else { succeeds }
   } else {
     fails OutOfRange
   }
