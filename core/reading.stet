@@ -64,11 +64,6 @@ pub data Span { years: Int = 0, months: Int = 0, days: Int = 0, time: Duration =
 // Adds the years and months together, and then the days and the time. If the new month is too short
 // for the day, its last day is used, so a month after January 31 is the end of February.
 pub fn Reading.plus(self, span: Span) -> Reading fails OutOfRange {
-  claim if span.years == 0 and span.months == 0 {
-    spec wanted = @micros + span.days * micros_per_day + span.time.micros()
-    if first_micros <= wanted <= last_micros { succeeds and result.micros == wanted } else { fails }
-  }
-
   claim if @moved_by(span.total_months(), span.rest()) is some(wanted) {
     succeeds and result.micros == wanted
   } else {
@@ -80,11 +75,6 @@ pub fn Reading.plus(self, span: Span) -> Reading fails OutOfRange {
 
 // Subtracts the parts in the order that `plus` adds them.
 pub fn Reading.minus(self, span: Span) -> Reading fails OutOfRange {
-  claim if span.years == 0 and span.months == 0 {
-    spec wanted = @micros - span.days * micros_per_day - span.time.micros()
-    if first_micros <= wanted <= last_micros { succeeds and result.micros == wanted } else { fails }
-  }
-
   claim if @moved_by(-span.total_months(), -span.rest()) is some(wanted) {
     succeeds and result.micros == wanted
   } else {
