@@ -34,7 +34,7 @@ proof fn numbering(in_order: [YearlyChange], year: Int, index: Int) {
     == change.face_of(year)
       - if change.clock is :wall { numbered_offset(in_order, number - 1) } else { 0 }
   claim every offset: Duration {
-    instant_from(in_order, number, offset)
+    instant_from(in_order, number, offset.micros())
       == change.face_of(year) - if change.clock is :wall { offset.micros() } else { 0 }
   }
 }

@@ -78,8 +78,8 @@ pub spec fn numbered_offset(in_order: [YearlyChange], number: Int) -> Int {
   in_order[number.floor_mod(in_order.size)].offset.micros()
 }
 
-// When this change happens, if it follows the rule's previous one.
-pub spec fn numbered_instant(in_order: [YearlyChange], number: Int) -> Int {
+// When this change happens, if the zone has this offset just before it.
+pub spec fn instant_from(in_order: [YearlyChange], number: Int, offset: Int) -> Int {
   opaque
 
   if in_order.is_empty() { return 0 }
@@ -87,8 +87,15 @@ pub spec fn numbered_instant(in_order: [YearlyChange], number: Int) -> Int {
   face = change.face_of(number.floor_div(in_order.size))
   match change.clock {
     :utc => face
-    :wall => face - numbered_offset(in_order, number - 1)
+    :wall => face - offset
   }
+}
+
+// When this change happens, if it follows the rule's previous one.
+pub spec fn numbered_instant(in_order: [YearlyChange], number: Int) -> Int {
+  opaque
+
+  instant_from(in_order, number, numbered_offset(in_order, number - 1))
 }
 
 // Whether this change comes before the next one.
@@ -110,19 +117,6 @@ pub spec fn YearlyRule.makes(self, number: Int, after: Moment?) -> Bool {
     and if after is some(end) { numbered_instant(@in_order(), number) > end.micros() }
 }
 
-// When this change happens, if the zone has this offset just before it.
-pub spec fn instant_from(in_order: [YearlyChange], number: Int, offset: Duration) -> Int {
-  opaque
-
-  if in_order.is_empty() { return 0 }
-  change = in_order[number.floor_mod(in_order.size)]
-  face = change.face_of(number.floor_div(in_order.size))
-  match change.clock {
-    :utc => face
-    :wall => face - offset.micros()
-  }
-}
-
 // When this change happens, if it's the first after a table that ends at `after` with
 // `last_offset`. It goes by the clock as the table left it, unless that would put it out of order.
 pub spec fn first_instant(
@@ -131,7 +125,7 @@ pub spec fn first_instant(
   after: Moment?,
   last_offset: Duration,
 ) -> Int {
-  by_table = instant_from(in_order, number, last_offset)
+  by_table = instant_from(in_order, number, last_offset.micros())
   is_in_order = by_table < numbered_instant(in_order, number + 1)
     and if after is some(end) { end.micros() < by_table }
   if is_in_order { by_table } else { numbered_instant(in_order, number) }
