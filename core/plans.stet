@@ -5,7 +5,7 @@ import time { Date, TimeOfDay }
 import ./patterns { Dates, Pattern, PatternError, in_order_once, is_rising }
 import ./reading { Reading, micros_per_day }
 
-part plans_meaning
+part plans_meaning, plans_lemmas
 
 pub type End =
   // This counts cancelled entries too.

@@ -9,7 +9,7 @@ import ./timeline { Offset }
 import ./zoned { Policy, Rejected, Resolved, ZonedTime }
 import ./zones { Zone }
 
-part schedules_meaning
+part schedules_meaning, schedules_lemmas
 
 // The ends of a Moment's range, which are thousands of years from any entry.
 const earliest = Moment.epoch() - (1 << 59) * 1us
