@@ -2,6 +2,7 @@
 
 import time { Date }
 import ./calendar { Week, Weekday, length_of }
+import ./lists { in_order_once, is_rising }
 
 part patterns_meaning, patterns_lemmas
 
@@ -82,16 +83,6 @@ pub fn Dates.new(pattern: Pattern, first: Date) -> Dates fails PatternError {
   }
 
   Dates { pattern, first, weekdays, missed }
-}
-
-// Sorts the numbers, and drops any duplicates.
-internal fn in_order_once(take numbers: List<Int>) -> List<Int> {
-  claim is_rising(result)
-  claim every number: Int { result.has(number) == (old numbers).has(number) }
-
-  numbers.sort()
-  numbers.dedup()
-  numbers
 }
 
 // Returns the date that has `index` others before it, unless the calendar ends first. It's worked

@@ -2,12 +2,6 @@
 
 part of patterns
 
-pub spec fn is_rising(numbers: [Int]) -> Bool {
-  every j in 0..numbers.size {
-    every i in 0..j { numbers[i] < numbers[j] }
-  }
-}
-
 spec fn lists_weekdays(numbers: [Int], weekdays: [Weekday]) -> Bool {
   numbers.size > 0
     and is_rising(numbers)

@@ -2,7 +2,8 @@
 // policies, so neither can make a schedule drift.
 
 import time { Date, TimeOfDay }
-import ./patterns { Dates, Pattern, PatternError, in_order_once, is_rising }
+import ./lists { in_order_once, is_rising }
+import ./patterns { Dates, Pattern, PatternError }
 import ./reading { Reading, micros_per_day }
 
 part plans_meaning, plans_lemmas
