@@ -32,14 +32,15 @@ proof fn parts_come_back(text: Str, saved: ZonedTime) {
     and written.name == saved.zone.name()
 
   spec distance = saved.offset().abs().micros()
-  spec face = saved.reading.spelling()
-  spec before_name = face + (if saved.offset() < 0s { "-" } else { "+" }) + clock_spelling(distance)
+  spec reading_text = saved.reading.spelling()
+  spec before_name =
+    reading_text + (if saved.offset() < 0s { "-" } else { "+" }) + clock_spelling(distance)
   clock_has_no_sign_or_bracket(distance)
-  reading_comes_back(text[..face.size], saved.reading)
-  clock_comes_back(text[face.size + 1..before_name.size], distance)
+  reading_comes_back(text[..reading_text.size], saved.reading)
+  clock_comes_back(text[reading_text.size + 1..before_name.size], distance)
 
   // Whatever the name holds, the first bracket is the printed one, and so is the last sign before
   // it.
   cut_join(before_name, '[', saved.zone.name() + "]")
-  prove before_name.find_last_where(byte => signs.has(byte)) == face.size
+  prove before_name.find_last_where(byte => signs.has(byte)) == reading_text.size
 }

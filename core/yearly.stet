@@ -71,8 +71,13 @@ const year_after_any_table = 21_000
 // A cycle of the rule is listed after the table.
 type RuleYear = Int where 0 <= it <= year_after_any_table + cycle_years
 
+// Any year that isn't a leap year has just the days that every year has. A rule's changes are also
+// put in order by their dates in this one.
 const common_year = 2001
-const week = 168h
+
+// How far a change's time may be from its day's midnight, which is a week.
+const max_from_midnight = 168h
+
 const mean_year = cycle_micros / cycle_years
 
 fn YearlyChange.validate(self) fails RuleError {
@@ -86,7 +91,7 @@ fn YearlyChange.validate(self) fails RuleError {
   }
 
   if @day is :nth(n, _) and Week.of(n) is none { fail :no_such_week(n) }
-  if @at.abs() > week { fail :time_too_far(@at) }
+  if @at.abs() > max_from_midnight { fail :time_too_far(@at) }
   if timeline.Offset.of(@offset.micros()) is none { fail :offset_too_large(@offset) }
 }
 
@@ -122,16 +127,18 @@ fn YearlyChange.instant_in(self, year: RuleYear, offset: Duration) -> Instant {
 internal fn YearlyRule.in_order(self) -> List<YearlyChange> {
   proved require @changes.all(change => change.is_valid())
   claim is_permutation(result, @changes)
-  claim every i in 1..result.size { result[i - 1].face_of(2001) <= result[i].face_of(2001) }
+  claim every i in 1..result.size { not result[i].is_written_before(result[i - 1]) }
 
   // Two that tie stay as they're listed.
-  claim keeps_ties(result, @changes, (a, b) => a.face_of(2001) < b.face_of(2001))
+  claim keeps_ties(result, @changes, (a, b) => a.is_written_before(b))
 
-  // Only a valid change has a face, which keeps `sorted_by` from being proved to keep ties.
+  // Sorting the changes by `face_in` would give the same list, but the claim about ties then can't
+  // be proved. It can be for a sort of plain numbers, so this sorts the faces and then fetches the
+  // change that each came from.
   faces = @changes.map(change => change.face_in(common_year))
   order = faces.sorted_indexes((a, b) => a < b)
   sorted = order.map(i => @changes[i])
-  proof keeps_ties_by_indexes(sorted, @changes, order, (a, b) => a.face_of(2001) < b.face_of(2001))
+  proof keeps_ties_by_indexes(sorted, @changes, order, (a, b) => a.is_written_before(b))
   sorted
 }
 

@@ -41,6 +41,11 @@ pub spec fn YearlyChange.face_of(self, year: Int) -> Int {
   @day_in(year) * micros_per_day + @at.micros()
 }
 
+// Whether its date and time are the earlier as they're written, whichever clocks those are on.
+spec fn YearlyChange.is_written_before(self, other: YearlyChange) -> Bool {
+  @face_of(common_year) < other.face_of(common_year)
+}
+
 pub spec fn YearlyChange.is_valid(self) -> Bool {
   1 <= @month <= 12
     and not @lacks_day()
