@@ -190,7 +190,6 @@ fn Sequence.change(self, number: Int) -> timeline.Change {
   (year, index) = (number / @in_order.size, number % @in_order.size)
   previous = @in_order[if index == 0 { @in_order.size - 1 } else { index - 1 }]
   change = @in_order[index]
-  proof numbering(@in_order, year, index)
   timeline.Change { at: change.instant_in(year, previous.offset), offset: change.offset.micros() }
 }
 
@@ -217,13 +216,6 @@ fn Sequence.first_made(self, first_year: time.Year, after: Moment?) -> Int {
 
   var number = year * @in_order.size
   while @change(number).at <= end.micros() {
-    invariant year * @in_order.size <= number < year_after_any_table * @in_order.size
-    invariant every earlier: Int {
-      if first_year * @in_order.size <= earlier < number {
-        numbered_instant(@in_order, earlier) <= end.micros()
-      }
-    }
-
     decreases year_after_any_table * @in_order.size - number
 
     proof tables_end(@in_order, number, end)

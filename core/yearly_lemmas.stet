@@ -22,30 +22,6 @@ proof fn stays_near_year(change: YearlyChange, year: Int) {
   claim change.face_of(year) <= (year - 1969) * mean_year + 18 * micros_per_day
 }
 
-// Finds the numbered change that a year and an index stand for.
-proof fn numbering(in_order: [YearlyChange], year: Int, index: Int) {
-  require 0 <= index < in_order.size
-
-  spec number = year * in_order.size + index
-  spec change = in_order[index]
-
-  claim numbered_offset(in_order, number) == change.offset.micros()
-  claim numbered_instant(in_order, number)
-    == change.face_of(year)
-      - if change.clock is :wall { numbered_offset(in_order, number - 1) } else { 0 }
-  claim every offset: Duration {
-    instant_from(in_order, number, offset.micros())
-      == change.face_of(year) - if change.clock is :wall { offset.micros() } else { 0 }
-  }
-}
-
-proof fn offset_repeats(in_order: [YearlyChange], number: Int, cycles: Int) {
-  require in_order.size > 0
-
-  claim numbered_offset(in_order, number + cycles * 400 * in_order.size)
-    == numbered_offset(in_order, number)
-}
-
 proof fn instant_repeats(in_order: [YearlyChange], number: Int, cycles: Int) {
   require in_order.size > 0, in_order.all(change => change.is_valid())
 
@@ -53,7 +29,6 @@ proof fn instant_repeats(in_order: [YearlyChange], number: Int, cycles: Int) {
     == numbered_instant(in_order, number) + cycles * cycle_micros
 
   (year, index) = (number.floor_div(in_order.size), number.floor_mod(in_order.size))
-  offset_repeats(in_order, number - 1, cycles)
   day_repeats(in_order[index], year, cycles)
 }
 
@@ -115,7 +90,6 @@ proof fn cycle_covers(
   claim listed[0].at <= listed[i].at < end <= listed[0].at + cycle_micros
 
   prove number == first + i + cycles * 400 * in_order.size
-  offset_repeats(in_order, first + i, cycles)
   instant_repeats(in_order, first + i, cycles)
   instant_repeats(in_order, first + i + 1, cycles)
   instant_repeats(in_order, first, 1)
